@@ -1,0 +1,132 @@
+// Where a keyboard's keys are, and what each one types.
+
+// Distances along a row are measured in hundredths of a key.
+pub const key_width = 100
+
+pub type Hand = left | right | thumb
+
+pub data Key {
+  row: Size,
+  left_edge: Int,
+  hand: Hand,
+  // How many keys lie between this one and the other hand's part of the row.
+  column: Size,
+}
+
+pub data Keystroke { char: Char, key: Key, is_shifted: Bool }
+
+// One row of keys, from left to right. `plain` and `shifted` have a character for each key, or a
+// space where it types nothing by itself, as with a dead key or a gap.
+pub data Row {
+  // The distance from the keyboard's left edge to the first key, in hundredths of a key.
+  indent: u16,
+  left_hand_keys: Size,
+  plain: Text,
+  shifted: Text,
+}
+
+pub type Layout { pub readonly keystrokes: List<Keystroke> }
+  // There's only one way to type each character.
+  claim are_distinct(@keystrokes)
+
+// Rows are counted from 0.
+pub type LayoutError = uneven_row(Int) | too_many_left_hand_keys(Int) | repeated_character(Char)
+
+LayoutError is Shown {
+  fn text(self) -> Text {
+    match self {
+      :uneven_row(row) => "row {row} has different numbers of plain and shifted characters"
+      :too_many_left_hand_keys(row) => "row {row} gives the left hand more keys than it has"
+      :repeated_character(char) => "the layout has more than one way to type '{char}'"
+    }
+  }
+}
+
+// Builds a layout from its rows, top first. The space bar is added for you.
+pub fn Layout.new(rows: [Row]) -> Layout fails LayoutError {
+  // A thumb doesn't stray onto the letters, nor a finger onto the space bar, so it's set a row
+  // apart, where it has no neighbors.
+  space_bar = Key { row: rows.size + 1, left_edge: 0, hand: :thumb, column: 0 }
+  var layout = Layout { keystrokes: [Keystroke { char: ' ', key: space_bar, is_shifted: false }] }
+
+  for number, row in rows {
+    plain = row.plain.char_list()
+    shifted = row.shifted.char_list()
+    if plain.size != shifted.size { fail :uneven_row(number) }
+    if row.left_hand_keys > plain.size { fail :too_many_left_hand_keys(number) }
+
+    for position in 0..plain.size {
+      key = row.key(number, position)
+      layout.add(Keystroke { char: plain[position], key, is_shifted: false })
+      layout.add(Keystroke { char: shifted[position], key, is_shifted: true })
+    }
+  }
+
+  layout
+}
+
+fn Row.key(self, row: Size, position: Size) -> Key {
+  left_edge = Int(@indent) + position * key_width
+  if position < @left_hand_keys {
+    Key { row, left_edge, hand: :left, column: @left_hand_keys - 1 - position }
+  } else {
+    Key { row, left_edge, hand: :right, column: position - @left_hand_keys }
+  }
+}
+
+fn Layout.add(edit self, stroke: Keystroke) fails LayoutError {
+  if stroke.char == ' ' { return }
+  if @keystroke(stroke.char) is not none { fail :repeated_character(stroke.char) }
+  @keystrokes.push(stroke)
+}
+
+// Returns how to type a character, or none if this layout can't.
+pub fn Layout.keystroke(self, char: Char) -> Keystroke? {
+  claim (result is none) == every stroke in @keystrokes { stroke.char != char }
+  claim if result is some(stroke) { stroke.char == char and @keystrokes.has(stroke) }
+
+  @keystrokes.first_where(stroke => stroke.char == char)
+}
+
+// Returns what's typed by each key that touches this one, with shift held the same way.
+pub fn Layout.neighbors(self, stroke: Keystroke) -> List<Keystroke> {
+  claim every other in result { @keystrokes.has(other) and is_neighbor(stroke, other) }
+  claim result.is_empty() == every other in @keystrokes { not is_neighbor(stroke, other) }
+
+  @keystrokes.filter(other => {
+    other.is_shifted == stroke.is_shifted and shared_edge(stroke.key, other.key) > 0
+  })
+}
+
+// Returns the length of the border between two keys, which is 0 unless they're adjacent.
+pub fn shared_edge(a: Key, b: Key) -> Int {
+  claim 0 <= result <= key_width
+  claim (result > 0) == are_adjacent(a, b)
+
+  offset = (a.left_edge - b.left_edge).abs()
+  match (a.row - b.row).abs() {
+    0 if offset == key_width => key_width
+    1 if offset < key_width => key_width - offset
+    else => 0
+  }
+}
+
+// Two keys are adjacent if one ends where the other begins, or one is partly right above the other.
+// Meeting at a corner isn't enough.
+pub spec fn are_adjacent(a: Key, b: Key) -> Bool {
+  a_right = a.left_edge + key_width
+  b_right = b.left_edge + key_width
+  side_by_side = a.row == b.row and (a_right == b.left_edge or b_right == a.left_edge)
+  stacked = a.row + 1 == b.row or b.row + 1 == a.row
+  side_by_side or (stacked and a.left_edge < b_right and b.left_edge < a_right)
+}
+
+pub spec fn is_neighbor(a: Keystroke, b: Keystroke) -> Bool {
+  are_adjacent(a.key, b.key) and a.is_shifted == b.is_shifted
+}
+
+spec fn are_distinct(strokes: [Keystroke]) -> Bool {
+  every a in strokes {
+    every b in strokes { a.char != b.char or a == b }
+  }
+}

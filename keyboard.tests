@@ -1,0 +1,54 @@
+import ./layouts { qwerty }
+
+fn Layout.around(self, char: Char) -> Text {
+  stroke = @keystroke(char) else panic("the layout has no {char}")
+  Text.from_chars(@neighbors(stroke).map(other => other.char))
+}
+
+fn row(indent: u16, plain: Str, shifted: Str) -> Row {
+  Row { indent, left_hand_keys: 1, plain, shifted }
+}
+
+// These were read off a real keyboard.
+test "QWERTY's letters have the neighbors that they really have" {
+  for entry in [
+    "q 12wa", "w 23qeas", "e 34wrsd", "r 45etdf", "t 56ryfg", "y 67tugh", "u 78yihj", "i 89uojk",
+    "o 90ipkl", "p 0-o[l;", "a qwsz", "s weadzx", "d ersfxc", "f rtdgcv", "g tyfhvb", "h yugjbn",
+    "j uihknm", "k iojlm,", "l opk;,.", "z asx", "x sdzc", "c dfxv", "v fgcb", "b ghvn", "n hjbm",
+    "m jkn,",
+  ] {
+    expect qwerty.around(Char(entry[0])) == entry[2..]
+  }
+}
+
+test "shift stays down for a neighbor" { expect qwerty.around('Q') == "!@WA" }
+
+test "the space bar has no neighbors" { expect qwerty.around(' ') == "" }
+
+test "QWERTY types printable ASCII, and nothing else" {
+  for byte in u8(' ')..=u8('~') { expect qwerty.keystroke(Char(byte)) is not none }
+  expect qwerty.keystrokes.size == 95
+}
+
+test "the hands meet between g and h" {
+  expect qwerty.keystroke('G') is some(Keystroke { key, is_shifted: true, .. })
+    and key == Key { row: 2, left_edge: 575, hand: :left, column: 0 }
+  expect qwerty.keystroke('k')?.key == Key { row: 2, left_edge: 875, hand: :right, column: 2 }
+}
+
+test "keys that only meet at a corner aren't neighbors" {
+  keypad = Layout.new([row(0, "789", "   "), row(0, "456", "   "), row(0, "123", "   ")])
+  expect keypad.around('5') == "8462"
+  expect keypad.around('7') == "84"
+}
+
+test "a gap keeps keys apart" {
+  layout = Layout.new([row(0, "a bc", "A B ")])
+  expect layout.around('a') == "" and layout.around('b') == "c" and layout.around('B') == ""
+}
+
+test "a layout that makes no sense is refused" {
+  expect Layout.new([row(0, "a", "A"), row(0, "bc", "B")]) fails :uneven_row(1)
+  expect Layout.new([row(0, "", "")]) fails :too_many_left_hand_keys(0)
+  expect Layout.new([row(0, "é", "É"), row(0, "e", "é")]) fails :repeated_character('é')
+}
