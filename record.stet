@@ -1,0 +1,125 @@
+// The record of a text's slips, and how to get from either text to the other.
+
+pub type Kind = | neighboring_key
+
+// The bytes from `start` up to, but not including, `end`.
+pub data Span { start: Size, end: Size }
+
+// One mistake: `typed` came out where `intended` should have.
+pub data Slip {
+  kind: Kind,
+  intended: Text,
+  typed: Text,
+  // Where `intended` is in the original text.
+  span: Span,
+  // The byte at which `typed` starts in the mistyped text.
+  typed_start: Size,
+}
+
+// What would have been typed, and its slips from left to right.
+pub data Mistyped { text: Text, slips: List<Slip> }
+
+// A slip that has been chosen. Its place in the mistyped text depends on those before it.
+pub data Planned { kind: Kind, span: Span, typed: Text }
+
+// The slip at this index isn't in the text where it says, or is out of order.
+pub data Mismatch { index: Size }
+
+Mismatch is Shown {
+  fn text(self) -> Text { "slip {@index} doesn't match the text" }
+}
+
+// Types the text with the planned slips in it.
+pub fn carry_out(text: Str, plan: [Planned]) -> Mistyped {
+  proved require every i in 1..plan.size { plan[i - 1].span.end <= plan[i].span.start }
+  claim explains(result.slips, text, result.text)
+  claim result.slips.size == plan.size
+  claim every i, slip in result.slips { follows(slip, plan[i]) }
+
+  var output = "", slips = List<Slip>(), done: Size = 0
+  for at, Planned { kind, span, typed } in plan {
+    invariant slips.size == at and every i, slip in slips { follows(slip, plan[i]) }
+    invariant done == end_before(slips, at) and output.size == typed_end_before(slips, at)
+    invariant every i in 0..at { is_accurate(slips, i, text, output) }
+
+    output.add(text[done..span.start])
+    intended = text[span.start..span.end]
+    slips.push(Slip { kind, intended, typed, span, typed_start: output.size })
+    output.add(typed)
+    done = span.end
+  }
+
+  output.add(text[done..])
+  Mistyped { text: output, slips }
+}
+
+// Puts right the given slips, which may be all of a mistyped text's or just some, in their order.
+pub fn undo(typed: Str, slips: [Slip]) -> Text fails Mismatch {
+  claim every original: Text {
+    if explains(slips, original, typed) { succeeds and result == original }
+  }
+
+  var output = "", done: Size = 0
+  for index, slip in slips {
+    invariant done == typed_end_before(slips, index)
+    invariant every original: Text {
+      if explains(slips, original, typed) {
+        output.bytes == original.bytes[..end_before(slips, index)]
+      }
+    }
+
+    end = slip.typed_start + slip.typed.size
+    gap = typed.slice(done, slip.typed_start) else fail Mismatch { index }
+    if typed.slice(slip.typed_start, end) != slip.typed { fail Mismatch { index } }
+    output.add(gap)
+    output.add(slip.intended)
+    done = end
+  }
+
+  output.add(typed[done..])
+  output
+}
+
+// The slips are in order, each is where it says in both texts, and the texts are otherwise the
+// same.
+pub spec fn explains(slips: [Slip], original: Str, typed: Str) -> Bool {
+  end = end_before(slips, slips.size)
+  typed_end = typed_end_before(slips, slips.size)
+  (every i in 0..slips.size { is_accurate(slips, i, original, typed) })
+    and end <= original.size
+    and typed_end <= typed.size
+    and original.bytes[end..] == typed.bytes[typed_end..]
+}
+
+// Slip `i` is right about both texts, which agree between it and the slip before.
+spec fn is_accurate(slips: [Slip], i: Int, original: Str, typed: Str) -> Bool {
+  require 0 <= i < slips.size
+
+  slip = slips[i]
+  from = end_before(slips, i)
+  typed_from = typed_end_before(slips, i)
+  typed_end = slip.typed_start + slip.typed.size
+  from <= slip.span.start <= slip.span.end <= original.size
+    and typed_from <= slip.typed_start
+    and typed.is_boundary(slip.typed_start)
+    and typed.is_boundary(typed_end)
+    and original.bytes[from..slip.span.start] == typed.bytes[typed_from..slip.typed_start]
+    and original.bytes[slip.span.start..slip.span.end] == slip.intended.bytes
+    and typed.bytes[slip.typed_start..typed_end] == slip.typed.bytes
+}
+
+spec fn end_before(slips: [Slip], i: Int) -> Int {
+  require 0 <= i <= slips.size
+
+  if i == 0 { 0 } else { slips[i - 1].span.end }
+}
+
+spec fn typed_end_before(slips: [Slip], i: Int) -> Int {
+  require 0 <= i <= slips.size
+
+  if i == 0 { 0 } else { slips[i - 1].typed_start + slips[i - 1].typed.size }
+}
+
+pub spec fn follows(slip: Slip, planned: Planned) -> Bool {
+  slip.kind == planned.kind and slip.span == planned.span and slip.typed == planned.typed
+}
