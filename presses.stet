@@ -1,0 +1,87 @@
+// Turns a text into the key presses that may go wrong.
+
+import unicode
+
+import ./keyboard { Keystroke, Layout }
+import ./record { Span }
+
+// A keystroke, and the bytes of the text that it types.
+pub data Press { stroke: Keystroke, span: Span }
+
+// Returns a press for each character that one keystroke types and no span protects, in order.
+pub fn open_presses(text: Str, layout: Layout, protected: [Span]) -> List<Press> {
+  claim are_presses_of(result, text, layout)
+  claim every press in result { is_clear_of(press.span, protected) }
+
+  is_protected = mark_bytes(text.size, protected)
+  var presses = List<Press>(), end: Size = 0
+
+  // Going by what a person sees as one character keeps an accent from landing on another letter.
+  for grapheme in unicode.graphemes(text) {
+    invariant are_presses_of(presses, text, layout)
+    invariant every press in presses {
+      press.span.end <= end and is_clear_of(press.span, protected)
+    }
+
+    span = Span { start: end, end: end + grapheme.size }
+    end = span.end
+    char = only_char(text[span.start..span.end]) else continue
+    stroke = layout.keystroke(char) else continue
+    if not is_protected[span.start..span.end].has(true) { presses.push(Press { stroke, span }) }
+  }
+
+  presses
+}
+
+fn only_char(text: Str) -> Char? {
+  claim if result is some(char) { text.bytes == bytes_of(char) and text.size > 0 }
+
+  var rest = text
+  char = try rest.next_char()
+  if rest.is_empty() { char } else { none }
+}
+
+// Says of each byte whether it's in a span. It's one sweep, however much the spans overlap.
+fn mark_bytes(size: Size, spans: [Span]) -> List<Bool> {
+  claim result.size >= size
+  claim every byte, is_marked in result { is_marked == is_in_any(byte, spans) }
+
+  sorted = spans.sorted_by(span => span.start)
+  var marks = List<Bool>()
+  for at, span in sorted {
+    invariant every done in sorted[..at] { done.end <= marks.size }
+    invariant at == 0 and marks.is_empty()
+      or at > 0 and every byte in sorted[at - 1].start..marks.size { marks[byte] }
+    invariant every byte, is_marked in marks { is_marked == is_in_any(byte, sorted[..at]) }
+
+    marks.grow_to(span.start, false)
+    marks.grow_to(span.end, true)
+  }
+
+  marks.grow_to(size, false)
+  marks
+}
+
+// The presses are in order, and each is a keystroke of the layout that types its part of the text.
+pub spec fn are_presses_of(presses: [Press], text: Str, layout: Layout) -> Bool {
+  (every press in presses { is_press_of(press, text, layout) }) and every j in 0..presses.size {
+    every i in 0..j { presses[i].span.end <= presses[j].span.start }
+  }
+}
+
+pub spec fn is_press_of(press: Press, text: Str, layout: Layout) -> Bool {
+  press.span.start < press.span.end <= text.size
+    and text.bytes[press.span.start..press.span.end] == bytes_of(press.stroke.char)
+    and layout.keystrokes.has(press.stroke)
+}
+
+// No byte of the span is protected.
+pub spec fn is_clear_of(span: Span, protected: [Span]) -> Bool {
+  every byte in span.start..span.end { not is_in_any(byte, protected) }
+}
+
+pub spec fn is_in_any(byte: Int, spans: [Span]) -> Bool {
+  any span in spans { span.start <= byte < span.end }
+}
+
+pub spec fn bytes_of(char: Char) -> [u8] { "{char}".bytes }
