@@ -1,6 +1,10 @@
 // The record of a text's slips, and how to get from either text to the other.
 
-pub type Kind = | neighboring_key
+// The ways to slip, and how many of the intended keystrokes each one involves.
+pub table Kind    | keystrokes: Size {
+  // A key that touches the right one: "the" becomes "thw".
+  neighboring_key | 1
+}
 
 // The bytes from `start` up to, but not including, `end`.
 pub data Span { start: Size, end: Size }

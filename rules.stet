@@ -1,0 +1,57 @@
+// Where each kind of slip can happen, and what it types.
+
+import unicode
+
+import ./keyboard { Keystroke, Layout, is_neighbor, shared_edge }
+import ./presses { bytes_of }
+import ./record { Kind }
+
+// What a slip may type, and how likely that is beside its other outcomes.
+pub data Outcome { typed: Text, weight: Int }
+
+// Returns all that a slip of this kind could type in place of these keystrokes.
+pub fn outcomes(kind: Kind, meant: [Keystroke], layout: Layout) -> List<Outcome> {
+  require meant.size == kind.keystrokes
+  proved require every stroke in meant { layout.keystrokes.has(stroke) }
+  claim result.is_empty() == not can_happen(kind, meant, layout)
+  claim every outcome in result { outcome.typed.bytes != spelling(meant) }
+  claim every outcome in result { stays_adjacent(kind, spelling(meant), outcome.typed, layout) }
+
+  first = meant[0]
+  match kind {
+    :neighboring_key => layout.neighbors(first).map(hit => {
+      Outcome { typed: "{hit.char}", weight: stray_weight(first, hit) }
+    })
+  }
+}
+
+// How readily a finger lands on a neighbor. It strays along its row more than off it, and a digit
+// or a symbol in a word tends to be noticed and put right.
+fn stray_weight(meant: Keystroke, hit: Keystroke) -> Int {
+  row_factor = if meant.key.row == hit.key.row { 2 } else { 1 }
+  class_factor = if unicode.is_letter(meant.char) == unicode.is_letter(hit.char) { 8 } else { 1 }
+  shared_edge(meant.key, hit.key) * row_factor * class_factor
+}
+
+pub spec fn can_happen(kind: Kind, meant: [Keystroke], layout: Layout) -> Bool {
+  require meant.size == kind.keystrokes
+
+  first = meant[0]
+  match kind {
+    :neighboring_key => any hit in layout.keystrokes { is_neighbor(first, hit) }
+  }
+}
+
+// A slip that blames a neighboring key types what such a key would.
+pub spec fn stays_adjacent(kind: Kind, intended: [u8], typed: [u8], layout: Layout) -> Bool {
+  kind != :neighboring_key or any meant in layout.keystrokes {
+    any hit in layout.keystrokes {
+      is_neighbor(meant, hit) and intended == bytes_of(meant.char) and typed == bytes_of(hit.char)
+    }
+  }
+}
+
+pub spec fn spelling(strokes: [Keystroke]) -> [u8] {
+  last = strokes.last() else return []
+  spelling(strokes[..strokes.size - 1]) + bytes_of(last.char)
+}
