@@ -1,16 +1,106 @@
 // Adds believable typing mistakes to clean text, and keeps an exact record of each one.
+//
+// Call `mistype` to make the mistakes, and `undo` to take them out again. Every offset is in bytes.
 
 pub module
 
 import ./keyboard
 import ./layouts
+import ./mix
+import ./planner { Job, is_eligible }
+import ./presses { is_clear_of, open_presses }
+import ./record { Planned, explains }
+import ./rules { stays_adjacent }
 
 pub type Hand = keyboard.Hand
 pub type Key = keyboard.Key
 pub type Keystroke = keyboard.Keystroke
+pub type Kind = record.Kind
 pub type Layout = keyboard.Layout
 pub type LayoutError = keyboard.LayoutError
+pub type Mismatch = record.Mismatch
+pub type Mistyped = record.Mistyped
+pub type Mix = mix.Mix
 pub type Row = keyboard.Row
+pub type Slip = record.Slip
+pub type Span = record.Span
 
 // US QWERTY.
 pub const qwerty: Layout = layouts.qwerty
+
+pub type RequestError = too_few_numbers | bad_span(Span)
+
+RequestError is Shown {
+  fn text(self) -> Text {
+    match self {
+      :too_few_numbers => "each slip in the budget needs a random number"
+      :bad_span(span) => "bytes {span.start}..{span.end} aren't whole characters of the text"
+    }
+  }
+}
+
+// Types `text` with `budget` slips, or fewer if no eligible place remains.
+//
+// Each slip uses one of `numbers`, which can be any numbers at all. The same arguments always give
+// the same result, and a larger budget keeps the slips of a smaller one.
+pub fn mistype(
+  text: Str,
+  layout: Layout,
+  budget: Size,
+  numbers: [u64],
+  protected: [Span] = [],
+  mix: Mix = Mix {},
+) -> Mistyped fails RequestError {
+  claim succeeds == (numbers.size >= budget and every span in protected { is_part_of(span, text) })
+
+  // The record is exact, and its slips don't overlap.
+  claim if succeeds { explains(result.slips, text, result.text) }
+  claim if succeeds {
+    every slip in result.slips {
+      slip.typed != slip.intended
+        and mix.weight(slip.kind) > 0
+        and is_clear_of(slip.span, protected)
+        and stays_adjacent(slip.kind, slip.intended, slip.typed, layout)
+    }
+  }
+
+  claim if succeeds { result.slips.size <= budget }
+  claim if succeeds and result.slips.size < budget {
+    presses = open_presses(text, layout, protected)
+    job = Job { text, layout, protected, presses, mix }
+    made = result.slips.map(slip => Planned { kind: slip.kind, span: slip.span, typed: slip.typed })
+    every kind: Kind {
+      every place in 0..presses.size { not is_eligible(job, kind, place, made) }
+    }
+  }
+
+  if numbers.size < budget { fail :too_few_numbers }
+
+  // A span that doesn't fit was measured some other way, and so misses what it's meant to protect.
+  for span in protected {
+    if not is_part_of(span, text) { fail :bad_span(span) }
+  }
+
+  presses = open_presses(text, layout, protected)
+  job = Job { text, layout, protected, presses, mix }
+  record.carry_out(text, planner.plan(job, numbers[..budget]))
+}
+
+fn is_part_of(span: Span, text: Str) -> Bool { text.slice(span.start, span.end) is not none }
+
+// Puts right the given slips of a mistyped text: all of them, or any that you pick, in their order.
+// It fails if the text doesn't have what a slip says was typed.
+pub fn undo(typed: Str, slips: [Slip]) -> Text fails Mismatch { record.undo(typed, slips) }
+
+pub proof fn undoing_restores_the_original(
+  text: Str,
+  layout: Layout,
+  budget: Size,
+  numbers: [u64],
+  protected: [Span],
+  mix: Mix,
+) {
+  claim if mistype(text, layout, budget, numbers, protected, mix) returns mistyped {
+    undo(mistyped.text, mistyped.slips) == text
+  }
+}

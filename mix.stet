@@ -1,0 +1,24 @@
+import ./record { Kind }
+
+// How often each kind of slip is made, beside the other kinds that still have a place. A kind whose
+// weight is 0 is never made.
+pub data Mix { neighboring_key: u32 = 30 }
+
+pub fn Mix.weight(self, kind: Kind) -> u32 {
+  match kind {
+    :neighboring_key => @neighboring_key
+  }
+}
+
+// Makes just these kinds, equally often.
+pub fn Mix.only(kinds: [Kind]) -> Mix {
+  claim every kind: Kind {
+    result.weight(kind) == if kinds.has(kind) { 1 } else { 0 }
+  }
+
+  Mix { neighboring_key: one_if(kinds.has(:neighboring_key)) }
+}
+
+fn one_if(is_wanted: Bool) -> u32 {
+  if is_wanted { 1 } else { 0 }
+}

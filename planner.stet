@@ -1,0 +1,176 @@
+// Chooses which slips to make, and where.
+
+import random { Rng }
+
+import ./keyboard { Layout }
+import ./mix { Mix }
+import ./presses { Press, are_presses_of, is_clear_of }
+import ./record { Kind, Planned, Span }
+import ./rules { can_happen, stays_adjacent }
+
+// A text that's ready to be typed. A slip's place is the index of the first press that it involves.
+pub data Job { text: Str, layout: read Layout, protected: [Span], presses: [Press], mix: Mix }
+
+// The slips chosen so far, and which bytes of the text they've taken.
+type Chosen { slips: List<Planned>, is_taken: List<Bool> }
+  claim every slip in @slips { slip.span.start < slip.span.end <= @is_taken.size }
+  claim every byte, is_taken in @is_taken {
+    is_taken == any slip in @slips { slip.span.start <= byte < slip.span.end }
+  }
+
+// Plans a slip for each number, until no place is left. They're returned from left to right.
+pub fn plan(job: Job, numbers: [u64]) -> List<Planned> {
+  proved require is_ready(job)
+  claim every slip in result { is_sound(job, slip) }
+  claim every i in 1..result.size { result[i - 1].span.end <= result[i].span.start }
+  claim result.size <= numbers.size
+  claim if result.size < numbers.size {
+    every kind: Kind {
+      every place in 0..job.presses.size { not is_eligible(job, kind, place, result) }
+    }
+  }
+
+  // For each kind, the places that haven't been tried. Slips only ever use up room, so a place that
+  // was no good needn't be tried again.
+  var untried = Kind.all.map(kind => {
+    List.filled_by(if job.mix.weight(kind) > 0 { job.presses.size } else { 0 }, at => Size(at))
+  })
+
+  var chosen = Chosen { slips: [], is_taken: List.filled(job.text.size, false) }
+  for at, number in numbers {
+    invariant chosen.slips.size == at and chosen.is_taken.size == job.text.size
+    invariant every slip in chosen.slips { is_sound(job, slip) }
+    invariant are_apart(chosen.slips)
+    invariant has_every_place(untried, job, chosen.slips)
+
+    // Each number seeds a generator, so small or similar numbers do as well as any.
+    var rng = random.new(number)
+    slip = draw(job, chosen, edit untried, edit rng) else break
+    chosen.add(slip)
+  }
+
+  chosen.slips.sorted_by(slip => slip.span.start)
+}
+
+// Picks a kind by its weight, from those that have an eligible place, and then one of its places.
+fn draw(job: Job, chosen: Chosen, edit untried: List<List<Size>>, edit rng: Rng) -> Planned? {
+  proved require is_ready(job) and has_every_place(untried, job, chosen.slips)
+  claim if result is some(slip) {
+    is_sound(job, slip)
+      and has_room(slip.span, chosen.slips)
+      and has_every_place(untried, job, chosen.slips + [slip])
+  } else {
+    has_every_place(untried, job, chosen.slips) and every places in untried { places.is_empty() }
+  }
+
+  while untried.any(places => not places.is_empty()) {
+    invariant has_every_place(untried, job, chosen.slips)
+
+    weights = Kind.all.map(kind => {
+      if untried[Int(kind)].is_empty() { 0.0 } else { F64(job.mix.weight(kind)) }
+    })
+
+    kind = Kind.all[rng.weighted(weights) else panic("a kind with no weight has no places")]
+    while not untried[Int(kind)].is_empty() {
+      invariant has_every_place(untried, job, chosen.slips)
+
+      edit places = untried[Int(kind)]
+      place = places.swap_remove(rng.below(places.size))
+      if slip_at(job, chosen, kind, place, edit rng) is some(slip) { return slip }
+    }
+  }
+
+  none
+}
+
+fn slip_at(job: Job, chosen: Chosen, kind: Kind, place: Size, edit rng: Rng) -> Planned? {
+  proved require is_ready(job) and job.mix.weight(kind) > 0
+  claim (result is not none) == is_eligible(job, kind, place, chosen.slips)
+  claim if result is some(slip) {
+    slip.kind == kind and slip.span == span_at(job, kind, place) and is_sound(job, slip)
+  }
+
+  if place > job.presses.size - kind.keystrokes { return none }
+  run = job.presses[place..place + kind.keystrokes]
+  for i in 1..run.size {
+    if run[i - 1].span.end != run[i].span.start { return none }
+  }
+
+  span = Span { start: run[0].span.start, end: run[run.size - 1].span.end }
+  if not chosen.has_room(span) { return none }
+
+  outcomes = rules.outcomes(kind, run.map(press => press.stroke), job.layout)
+  if outcomes.is_empty() { return none }
+  weights = outcomes.map(outcome => F64(outcome.weight))
+  pick = rng.weighted(weights) else panic("every outcome has some weight")
+  Planned { kind, span, typed: outcomes[pick].typed }
+}
+
+fn Chosen.has_room(self, span: Span) -> Bool {
+  require span.start < span.end
+  claim result == has_room(span, @slips)
+
+  not @is_taken[span.start..span.end].has(true)
+}
+
+fn Chosen.add(edit self, take slip: Planned) {
+  require slip.span.start < slip.span.end <= @is_taken.size
+  claim @slips == old @slips + [old slip] and @is_taken.size == old @is_taken.size
+
+  @is_taken[slip.span.start..slip.span.end].fill(true)
+  @slips.push(slip)
+}
+
+// A slip of this kind is wanted, could happen at this place, and has room beside the others.
+pub spec fn is_eligible(job: Job, kind: Kind, place: Size, slips: [Planned]) -> Bool {
+  if job.mix.weight(kind) == 0 or place + kind.keystrokes > job.presses.size { return false }
+
+  run = job.presses[place..place + kind.keystrokes]
+  (every i in 1..run.size { run[i - 1].span.end == run[i].span.start })
+    and can_happen(kind, run.map(press => press.stroke), job.layout)
+    and has_room(span_at(job, kind, place), slips)
+}
+
+spec fn span_at(job: Job, kind: Kind, place: Size) -> Span {
+  require place + kind.keystrokes <= job.presses.size
+
+  last = place + kind.keystrokes - 1
+  Span { start: job.presses[place].span.start, end: job.presses[last].span.end }
+}
+
+spec fn has_room(span: Span, slips: [Planned]) -> Bool {
+  every slip in slips { slip.span.end <= span.start or span.end <= slip.span.start }
+}
+
+pub spec fn is_ready(job: Job) -> Bool {
+  are_presses_of(job.presses, job.text, job.layout)
+    and every press in job.presses { is_clear_of(press.span, job.protected) }
+}
+
+// The rules that each slip has to meet by itself.
+pub spec fn is_sound(job: Job, slip: Planned) -> Bool {
+  if not (slip.span.start < slip.span.end <= job.text.size) { return false }
+
+  intended = job.text.bytes[slip.span.start..slip.span.end]
+  slip.typed.bytes != intended
+    and job.mix.weight(slip.kind) > 0
+    and is_clear_of(slip.span, job.protected)
+    and stays_adjacent(slip.kind, intended, slip.typed, job.layout)
+}
+
+spec fn are_apart(slips: [Planned]) -> Bool {
+  every j in 0..slips.size {
+    every i in 0..j {
+      slips[i].span.end <= slips[j].span.start or slips[j].span.end <= slips[i].span.start
+    }
+  }
+}
+
+spec fn has_every_place(untried: [List<Size>], job: Job, slips: [Planned]) -> Bool {
+  untried.size == Kind.all.size and every kind: Kind {
+    (job.mix.weight(kind) > 0 or untried[Int(kind)].is_empty())
+      and every place in 0..job.presses.size {
+        if is_eligible(job, kind, place, slips) { untried[Int(kind)].has(place) }
+      }
+  }
+}

@@ -1,0 +1,50 @@
+fn numbers(count: Size, from: u64 = 0) -> List<u64> { List.filled_by(count, i => from + u64(i)) }
+
+test "the budget is met, and undoing restores the text" {
+  text = "The quick brown fox"
+  mistyped = mistype(text, qwerty, 3, numbers(3))
+  expect mistyped.slips.size == 3 and mistyped.text != text
+  expect undo(mistyped.text, mistyped.slips) == text
+}
+
+test "with no budget, or nothing to type, nothing changes" {
+  expect mistype("fox", qwerty, 0, []) == Mistyped { text: "fox", slips: [] }
+  expect mistype("", qwerty, 2, [1, 2]) == Mistyped { text: "", slips: [] }
+  expect mistype("日本語\n", qwerty, 2, [1, 2]) == Mistyped { text: "日本語\n", slips: [] }
+}
+
+test "too large a budget uses every place that isn't protected" {
+  protected = [Span { start: 3, end: 6 }]
+  mistyped = mistype("to Bob é!", qwerty, 9, numbers(9), protected, Mix.only([:neighboring_key]))
+  expect mistyped.slips.map(slip => slip.intended) == ["t", "o", "!"]
+  expect mistyped.text[2..9] == " Bob é"
+}
+
+test "each slip in the budget needs a number" {
+  expect mistype("fox", qwerty, 2, [7]) fails :too_few_numbers
+}
+
+test "a span has to be whole characters of the text" {
+  (start, end) = each((0, 4), (4, 4), (2, 1), (0, 2), (2, 3))
+  span = Span { start, end }
+  expect mistype("né", qwerty, 1, [7], [span]) fails :bad_span(_)
+}
+
+test "a larger budget keeps the slips of a smaller one" (random: [u64; 5]) {
+  text = "Look at the committee's address"
+  budget = each(0..5)
+  more = mistype(text, qwerty, budget + 1, random).slips
+  for slip in mistype(text, qwerty, budget, random).slips {
+    expect more.any(other => other == Slip { ..slip, typed_start: other.typed_start })
+  }
+}
+
+test "consecutive numbers spread slips evenly over the text" {
+  var hits = [0; 10]
+  for number in numbers(2000) {
+    mistyped = mistype("asdfghjkle", qwerty, 1, [number], mix: Mix.only([:neighboring_key]))
+    hits[mistyped.slips[0].span.start] += 1
+  }
+
+  expect hits.all(count => 150 <= count <= 250)
+}
