@@ -98,6 +98,19 @@ pub fn Layout.neighbors(self, stroke: Keystroke) -> List<Keystroke> {
   })
 }
 
+// Returns what the other hand would type by making the same movement.
+pub fn Layout.mirror(self, stroke: Keystroke) -> Keystroke? {
+  claim (result is none) == every other in @keystrokes { not is_mirror(stroke, other) }
+  claim if result is some(other) { @keystrokes.has(other) and is_mirror(stroke, other) }
+
+  @keystrokes.first_where(other => is_mirror(stroke, other))
+}
+
+pub fn is_mirror(a: Keystroke, b: Keystroke) -> Bool {
+  a.key.hand != b.key.hand
+    and (a.key.row, a.key.column, a.is_shifted) == (b.key.row, b.key.column, b.is_shifted)
+}
+
 // Returns the length of the border between two keys, which is 0 unless they're adjacent.
 pub fn shared_edge(a: Key, b: Key) -> Int {
   claim 0 <= result <= key_width

@@ -1,12 +1,22 @@
+// How common each kind of slip is.
+
 import ./record { Kind }
 
 // How often each kind of slip is made, beside the other kinds that still have a place. A kind whose
 // weight is 0 is never made.
-pub data Mix { neighboring_key: u32 = 30 }
+pub data Mix {
+  neighboring_key: u32 = 30,
+  mirrored_key: u32 = 3,
+  swapped_hands: u32 = 16,
+  wrong_double: u32 = 6,
+}
 
 pub fn Mix.weight(self, kind: Kind) -> u32 {
   match kind {
     :neighboring_key => @neighboring_key
+    :mirrored_key => @mirrored_key
+    :swapped_hands => @swapped_hands
+    :wrong_double => @wrong_double
   }
 }
 
@@ -16,7 +26,12 @@ pub fn Mix.only(kinds: [Kind]) -> Mix {
     result.weight(kind) == if kinds.has(kind) { 1 } else { 0 }
   }
 
-  Mix { neighboring_key: one_if(kinds.has(:neighboring_key)) }
+  Mix {
+    neighboring_key: one_if(kinds.has(:neighboring_key)),
+    mirrored_key: one_if(kinds.has(:mirrored_key)),
+    swapped_hands: one_if(kinds.has(:swapped_hands)),
+    wrong_double: one_if(kinds.has(:wrong_double)),
+  }
 }
 
 fn one_if(is_wanted: Bool) -> u32 {

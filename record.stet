@@ -4,6 +4,12 @@
 pub table Kind    | keystrokes: Size {
   // A key that touches the right one: "the" becomes "thw".
   neighboring_key | 1
+  // The right movement by the wrong hand: "kind" becomes "dind".
+  mirrored_key    | 1
+  // The two hands land in the wrong order: "the" becomes "teh".
+  swapped_hands   | 2
+  // The letter beside a double is doubled instead: "book" becomes "bokk" or "bbok".
+  wrong_double    | 3
 }
 
 // The bytes from `start` up to, but not including, `end`.

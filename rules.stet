@@ -2,7 +2,7 @@
 
 import unicode
 
-import ./keyboard { Keystroke, Layout, is_neighbor, shared_edge }
+import ./keyboard { Keystroke, Layout, is_mirror, is_neighbor, shared_edge }
 import ./presses { bytes_of }
 import ./record { Kind }
 
@@ -22,7 +22,27 @@ pub fn outcomes(kind: Kind, meant: [Keystroke], layout: Layout) -> List<Outcome>
     :neighboring_key => layout.neighbors(first).map(hit => {
       Outcome { typed: "{hit.char}", weight: stray_weight(first, hit) }
     })
+    :mirrored_key => if layout.mirror(first) is some(hit) { just("{hit.char}") } else { [] }
+    :swapped_hands => {
+      second = meant[1]
+      if first.key.hand != second.key.hand { just("{second.char}{first.char}") } else { [] }
+    }
+    :wrong_double => misplace_double(first, meant[1], meant[2])
   }
+}
+
+fn just(take typed: Text) -> List<Outcome> { [Outcome { typed, weight: 1 }] }
+
+// The middle letter changes sides, so that "ook" becomes "okk" and "boo" becomes "bbo".
+fn misplace_double(first: Keystroke, middle: Keystroke, last: Keystroke) -> List<Outcome> {
+  if first.char == last.char or not are_like_letters(first, last) { return [] }
+  if middle.char == first.char { return just("{first.char}{last.char}{last.char}") }
+  if middle.char == last.char { return just("{first.char}{first.char}{last.char}") }
+  []
+}
+
+fn are_like_letters(a: Keystroke, b: Keystroke) -> Bool {
+  unicode.is_letter(a.char) and unicode.is_letter(b.char) and a.is_shifted == b.is_shifted
 }
 
 // How readily a finger lands on a neighbor. It strays along its row more than off it, and a digit
@@ -39,6 +59,10 @@ pub spec fn can_happen(kind: Kind, meant: [Keystroke], layout: Layout) -> Bool {
   first = meant[0]
   match kind {
     :neighboring_key => any hit in layout.keystrokes { is_neighbor(first, hit) }
+    :mirrored_key => any hit in layout.keystrokes { is_mirror(first, hit) }
+    :swapped_hands => first.key.hand != meant[1].key.hand
+    :wrong_double => are_like_letters(first, meant[2])
+      and (first.char == meant[1].char) != (meant[1].char == meant[2].char)
   }
 }
 

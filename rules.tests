@@ -19,3 +19,30 @@ test "the likeliest neighbors are letters in the same row, and the least likely 
   ranked = outcomes_for(:neighboring_key, "e").sorted_by(outcome => -outcome.weight)
   expect ranked.map(outcome => outcome.typed) == ["w", "r", "d", "s", "3", "4"]
 }
+
+test "a mirrored key is the same finger's on the other hand" {
+  (meant, hit) = each(("k", "d"), ("f", "j"), ("E", "I"), ("b", "n"), ("a", ";"), ("5", "6"))
+  expect typed_for(:mirrored_key, meant) == [hit]
+  expect typed_for(:mirrored_key, hit) == [meant]
+}
+
+test "a key with no counterpart isn't mirrored" {
+  expect typed_for(:mirrored_key, each("]", " ")).is_empty()
+}
+
+test "only keys of different hands are swapped, and the thumb counts as its own" {
+  expect typed_for(:swapped_hands, "he") == ["eh"]
+  expect typed_for(:swapped_hands, "Th") == ["hT"]
+  expect typed_for(:swapped_hands, "e ") == [" e"]
+  expect typed_for(:swapped_hands, each("er", "ll", "  ")).is_empty()
+}
+
+test "the wrong letter is doubled on either side of a double" {
+  expect typed_for(:wrong_double, "ook") == ["okk"]
+  expect typed_for(:wrong_double, "boo") == ["bbo"]
+  expect typed_for(:wrong_double, "OOK") == ["OKK"]
+}
+
+test "a wrong double needs one pair, and letters in the same case" {
+  expect typed_for(:wrong_double, each("bok", "ooo", "oko", "oo ", "ll,", "100", "Loo")).is_empty()
+}

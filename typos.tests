@@ -48,3 +48,24 @@ test "consecutive numbers spread slips evenly over the text" {
 
   expect hits.all(count => 150 <= count <= 250)
 }
+
+test "a slip doesn't reach across what's protected or can't be typed" {
+  swaps = Mix.only([:swapped_hands])
+  expect mistype("he", qwerty, 1, [0], mix: swaps).text == "eh"
+  expect mistype("hée", qwerty, 1, [0], mix: swaps).text == "hée"
+  expect mistype("hxe", qwerty, 1, [0], [Span { start: 1, end: 2 }], swaps).text == "hxe"
+}
+
+test "an empty span protects nothing" {
+  swaps = Mix.only([:swapped_hands])
+  expect mistype("he", qwerty, 1, [0], [Span { start: 1, end: 1 }], swaps).text == "eh"
+}
+
+test "kinds are made in proportion to their weights, however few places each has" {
+  mix = Mix { ..Mix.only([]), neighboring_key: 3, wrong_double: 1 }
+  doubles = numbers(2000).count(number => {
+    mistype("a very long book", qwerty, 1, [number], mix: mix).slips[0].kind == :wrong_double
+  })
+
+  expect 440 <= doubles <= 560
+}
