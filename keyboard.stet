@@ -106,6 +106,18 @@ pub fn Layout.mirror(self, stroke: Keystroke) -> Keystroke? {
   @keystrokes.first_where(other => is_mirror(stroke, other))
 }
 
+// Returns what the same key types with shift the other way.
+pub fn Layout.flip_shift(self, stroke: Keystroke) -> Keystroke? {
+  claim (result is none) == every other in @keystrokes { not differ_by_shift(stroke, other) }
+  claim if result is some(other) { @keystrokes.has(other) and differ_by_shift(stroke, other) }
+
+  @keystrokes.first_where(other => differ_by_shift(stroke, other))
+}
+
+pub fn differ_by_shift(a: Keystroke, b: Keystroke) -> Bool {
+  a.key == b.key and a.is_shifted != b.is_shifted
+}
+
 pub fn is_mirror(a: Keystroke, b: Keystroke) -> Bool {
   a.key.hand != b.key.hand
     and (a.key.row, a.key.column, a.is_shifted) == (b.key.row, b.key.column, b.is_shifted)

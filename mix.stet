@@ -9,6 +9,8 @@ pub data Mix {
   mirrored_key: u32 = 3,
   swapped_hands: u32 = 16,
   wrong_double: u32 = 6,
+  late_shift: u32 = 6,
+  missed_shift: u32 = 4,
 }
 
 pub fn Mix.weight(self, kind: Kind) -> u32 {
@@ -17,6 +19,8 @@ pub fn Mix.weight(self, kind: Kind) -> u32 {
     :mirrored_key => @mirrored_key
     :swapped_hands => @swapped_hands
     :wrong_double => @wrong_double
+    :late_shift => @late_shift
+    :missed_shift => @missed_shift
   }
 }
 
@@ -31,6 +35,8 @@ pub fn Mix.only(kinds: [Kind]) -> Mix {
     mirrored_key: one_if(kinds.has(:mirrored_key)),
     swapped_hands: one_if(kinds.has(:swapped_hands)),
     wrong_double: one_if(kinds.has(:wrong_double)),
+    late_shift: one_if(kinds.has(:late_shift)),
+    missed_shift: one_if(kinds.has(:missed_shift)),
   }
 }
 

@@ -10,6 +10,10 @@ pub table Kind    | keystrokes: Size {
   swapped_hands   | 2
   // The letter beside a double is doubled instead: "book" becomes "bokk" or "bbok".
   wrong_double    | 3
+  // Shift is released too late: "The" becomes "THe".
+  late_shift      | 2
+  // Shift isn't down in time: "The" becomes "the".
+  missed_shift    | 1
 }
 
 // The bytes from `start` up to, but not including, `end`.

@@ -2,7 +2,7 @@
 
 import unicode
 
-import ./keyboard { Keystroke, Layout, is_mirror, is_neighbor, shared_edge }
+import ./keyboard { Keystroke, Layout, differ_by_shift, is_mirror, is_neighbor, shared_edge }
 import ./presses { bytes_of }
 import ./record { Kind }
 
@@ -28,6 +28,16 @@ pub fn outcomes(kind: Kind, meant: [Keystroke], layout: Layout) -> List<Outcome>
       if first.key.hand != second.key.hand { just("{second.char}{first.char}") } else { [] }
     }
     :wrong_double => misplace_double(first, meant[1], meant[2])
+    :late_shift => {
+      if not first.is_shifted or meant[1].is_shifted { return [] }
+      hit = layout.flip_shift(meant[1]) else return []
+      just("{first.char}{hit.char}")
+    }
+    :missed_shift => {
+      if not first.is_shifted { return [] }
+      hit = layout.flip_shift(first) else return []
+      just("{hit.char}")
+    }
   }
 }
 
@@ -63,6 +73,11 @@ pub spec fn can_happen(kind: Kind, meant: [Keystroke], layout: Layout) -> Bool {
     :swapped_hands => first.key.hand != meant[1].key.hand
     :wrong_double => are_like_letters(first, meant[2])
       and (first.char == meant[1].char) != (meant[1].char == meant[2].char)
+    :late_shift => first.is_shifted
+      and not meant[1].is_shifted
+      and any hit in layout.keystrokes { differ_by_shift(meant[1], hit) }
+    :missed_shift => first.is_shifted
+      and any hit in layout.keystrokes { differ_by_shift(first, hit) }
   }
 }
 

@@ -46,3 +46,19 @@ test "the wrong letter is doubled on either side of a double" {
 test "a wrong double needs one pair, and letters in the same case" {
   expect typed_for(:wrong_double, each("bok", "ooo", "oko", "oo ", "ll,", "100", "Loo")).is_empty()
 }
+
+test "a late shift carries over to the next key, whatever that types" {
+  expect typed_for(:late_shift, "Th") == ["TH"]
+  expect typed_for(:late_shift, "I'") == [`I"`]
+  expect typed_for(:late_shift, "$5") == ["$%"]
+}
+
+test "shift is only late where it had to come up, and where that shows" {
+  expect typed_for(:late_shift, each("th", "TH", "tH", "A ")).is_empty()
+}
+
+test "a missed shift types the key's plain character" {
+  expect typed_for(:missed_shift, "T") == ["t"]
+  expect typed_for(:missed_shift, "?") == ["/"]
+  expect typed_for(:missed_shift, each("t", " ")).is_empty()
+}
