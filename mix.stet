@@ -11,6 +11,8 @@ pub data Mix {
   wrong_double: u32 = 6,
   late_shift: u32 = 6,
   missed_shift: u32 = 4,
+  repeated_key: u32 = 7,
+  extra_key: u32 = 10,
 }
 
 pub fn Mix.weight(self, kind: Kind) -> u32 {
@@ -21,6 +23,8 @@ pub fn Mix.weight(self, kind: Kind) -> u32 {
     :wrong_double => @wrong_double
     :late_shift => @late_shift
     :missed_shift => @missed_shift
+    :repeated_key => @repeated_key
+    :extra_key => @extra_key
   }
 }
 
@@ -37,6 +41,8 @@ pub fn Mix.only(kinds: [Kind]) -> Mix {
     wrong_double: one_if(kinds.has(:wrong_double)),
     late_shift: one_if(kinds.has(:late_shift)),
     missed_shift: one_if(kinds.has(:missed_shift)),
+    repeated_key: one_if(kinds.has(:repeated_key)),
+    extra_key: one_if(kinds.has(:extra_key)),
   }
 }
 

@@ -99,7 +99,8 @@ fn slip_at(job: Job, chosen: Chosen, kind: Kind, place: Size, edit rng: Rng) -> 
   span = Span { start: run[0].span.start, end: run[run.size - 1].span.end }
   if not chosen.has_room(span) { return none }
 
-  outcomes = rules.outcomes(kind, run.map(press => press.stroke), job.layout)
+  meant = run.map(press => press.stroke)
+  outcomes = rules.outcomes(kind, meant, job.text.bytes[span.end..], job.layout)
   if outcomes.is_empty() { return none }
   weights = outcomes.map(outcome => F64(outcome.weight))
   pick = rng.weighted(weights) else panic("every outcome has some weight")
@@ -126,9 +127,11 @@ pub spec fn is_eligible(job: Job, kind: Kind, place: Size, slips: [Planned]) -> 
   if job.mix.weight(kind) == 0 or place + kind.keystrokes > job.presses.size { return false }
 
   run = job.presses[place..place + kind.keystrokes]
+  span = span_at(job, kind, place)
   (every i in 1..run.size { run[i - 1].span.end == run[i].span.start })
-    and can_happen(kind, run.map(press => press.stroke), job.layout)
-    and has_room(span_at(job, kind, place), slips)
+    and span.end <= job.text.size
+    and can_happen(kind, run.map(press => press.stroke), job.text.bytes[span.end..], job.layout)
+    and has_room(span, slips)
 }
 
 spec fn span_at(job: Job, kind: Kind, place: Size) -> Span {

@@ -14,6 +14,10 @@ pub table Kind    | keystrokes: Size {
   late_shift      | 2
   // Shift isn't down in time: "The" becomes "the".
   missed_shift    | 1
+  // A key is pressed twice: "the" becomes "thhe".
+  repeated_key    | 1
+  // A finger catches a neighbor as well: "the" becomes "thre" or "ther".
+  extra_key       | 1
 }
 
 // The bytes from `start` up to, but not including, `end`.

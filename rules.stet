@@ -9,11 +9,15 @@ import ./record { Kind }
 // What a slip may type, and how likely that is beside its other outcomes.
 pub data Outcome { typed: Text, weight: Int }
 
-// Returns all that a slip of this kind could type in place of these keystrokes.
-pub fn outcomes(kind: Kind, meant: [Keystroke], layout: Layout) -> List<Outcome> {
+// Returns all that a slip of this kind could type in place of these keystrokes. `rest` is the text
+// that follows them.
+//
+// A key is never added in front of the same character. That would only lengthen a run, which a
+// later slip could shorten again, so a run is lengthened at its end.
+pub fn outcomes(kind: Kind, meant: [Keystroke], rest: [u8], layout: Layout) -> List<Outcome> {
   require meant.size == kind.keystrokes
   proved require every stroke in meant { layout.keystrokes.has(stroke) }
-  claim result.is_empty() == not can_happen(kind, meant, layout)
+  claim result.is_empty() == not can_happen(kind, meant, rest, layout)
   claim every outcome in result { outcome.typed.bytes != spelling(meant) }
   claim every outcome in result { stays_adjacent(kind, spelling(meant), outcome.typed, layout) }
 
@@ -38,10 +42,28 @@ pub fn outcomes(kind: Kind, meant: [Keystroke], layout: Layout) -> List<Outcome>
       hit = layout.flip_shift(first) else return []
       just("{hit.char}")
     }
+    :repeated_key => if comes_next(first, rest) { [] } else { just("{first.char}{first.char}") }
+    :extra_key => add_neighbor(first, rest, layout)
   }
 }
 
 fn just(take typed: Text) -> List<Outcome> { [Outcome { typed, weight: 1 }] }
+
+fn comes_next(stroke: Keystroke, rest: [u8]) -> Bool { rest.starts_with("{stroke.char}") }
+
+// The neighbor may go down just before the right key, or just after it.
+fn add_neighbor(meant: Keystroke, rest: [u8], layout: Layout) -> List<Outcome> {
+  neighbors = layout.neighbors(meant)
+  before = neighbors.map(hit => {
+    Outcome { typed: "{hit.char}{meant.char}", weight: stray_weight(meant, hit) }
+  })
+
+  after = neighbors.filter(hit => not comes_next(hit, rest)).map(hit => {
+    Outcome { typed: "{meant.char}{hit.char}", weight: stray_weight(meant, hit) }
+  })
+
+  before + after
+}
 
 // The middle letter changes sides, so that "ook" becomes "okk" and "boo" becomes "bbo".
 fn misplace_double(first: Keystroke, middle: Keystroke, last: Keystroke) -> List<Outcome> {
@@ -63,12 +85,12 @@ fn stray_weight(meant: Keystroke, hit: Keystroke) -> Int {
   shared_edge(meant.key, hit.key) * row_factor * class_factor
 }
 
-pub spec fn can_happen(kind: Kind, meant: [Keystroke], layout: Layout) -> Bool {
+pub spec fn can_happen(kind: Kind, meant: [Keystroke], rest: [u8], layout: Layout) -> Bool {
   require meant.size == kind.keystrokes
 
   first = meant[0]
   match kind {
-    :neighboring_key => any hit in layout.keystrokes { is_neighbor(first, hit) }
+    :neighboring_key | :extra_key => any hit in layout.keystrokes { is_neighbor(first, hit) }
     :mirrored_key => any hit in layout.keystrokes { is_mirror(first, hit) }
     :swapped_hands => first.key.hand != meant[1].key.hand
     :wrong_double => are_like_letters(first, meant[2])
@@ -78,14 +100,24 @@ pub spec fn can_happen(kind: Kind, meant: [Keystroke], layout: Layout) -> Bool {
       and any hit in layout.keystrokes { differ_by_shift(meant[1], hit) }
     :missed_shift => first.is_shifted
       and any hit in layout.keystrokes { differ_by_shift(first, hit) }
+    :repeated_key => not bytes_of(first.char).is_prefix_of(rest)
   }
 }
 
 // A slip that blames a neighboring key types what such a key would.
 pub spec fn stays_adjacent(kind: Kind, intended: [u8], typed: [u8], layout: Layout) -> Bool {
-  kind != :neighboring_key or any meant in layout.keystrokes {
+  if kind is not (:neighboring_key | :extra_key) { return true }
+
+  any meant in layout.keystrokes {
     any hit in layout.keystrokes {
-      is_neighbor(meant, hit) and intended == bytes_of(meant.char) and typed == bytes_of(hit.char)
+      stray = bytes_of(hit.char)
+      is_neighbor(meant, hit)
+        and intended == bytes_of(meant.char)
+        and if kind is :extra_key {
+          typed == stray + intended or typed == intended + stray
+        } else {
+          typed == stray
+        }
     }
   }
 }

@@ -1,12 +1,12 @@
 import ./layouts { qwerty }
 
-fn outcomes_for(kind: Kind, text: Str) -> List<Outcome> {
+fn outcomes_for(kind: Kind, text: Str, rest: Str = "") -> List<Outcome> {
   meant = text.char_list().map(char => qwerty.keystroke(char) else panic("QWERTY has no {char}"))
-  outcomes(kind, meant, qwerty)
+  outcomes(kind, meant, rest, qwerty)
 }
 
-fn typed_for(kind: Kind, text: Str) -> List<Text> {
-  outcomes_for(kind, text).map(outcome => outcome.typed)
+fn typed_for(kind: Kind, text: Str, rest: Str = "") -> List<Text> {
+  outcomes_for(kind, text, rest).map(outcome => outcome.typed)
 }
 
 test "a neighboring key is any that touches, with shift as it was" {
@@ -61,4 +61,15 @@ test "a missed shift types the key's plain character" {
   expect typed_for(:missed_shift, "T") == ["t"]
   expect typed_for(:missed_shift, "?") == ["/"]
   expect typed_for(:missed_shift, each("t", " ")).is_empty()
+}
+
+test "a key is repeated at the end of its run" {
+  expect typed_for(:repeated_key, "o", rest: each("k", "")) == ["oo"]
+  expect typed_for(:repeated_key, "o", rest: "ok").is_empty()
+}
+
+test "an extra key is a neighbor, before or after, and not the character that comes next" {
+  expect typed_for(:extra_key, "z") == ["az", "sz", "xz", "za", "zs", "zx"]
+  expect typed_for(:extra_key, "z", rest: "ap") == ["az", "sz", "xz", "zs", "zx"]
+  expect typed_for(:extra_key, " ").is_empty()
 }
