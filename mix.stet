@@ -11,6 +11,7 @@ pub data Mix {
   wrong_double: u32 = 6,
   late_shift: u32 = 6,
   missed_shift: u32 = 4,
+  dropped_key: u32 = 18,
   repeated_key: u32 = 7,
   extra_key: u32 = 10,
 }
@@ -23,6 +24,7 @@ pub fn Mix.weight(self, kind: Kind) -> u32 {
     :wrong_double => @wrong_double
     :late_shift => @late_shift
     :missed_shift => @missed_shift
+    :dropped_key => @dropped_key
     :repeated_key => @repeated_key
     :extra_key => @extra_key
   }
@@ -41,6 +43,7 @@ pub fn Mix.only(kinds: [Kind]) -> Mix {
     wrong_double: one_if(kinds.has(:wrong_double)),
     late_shift: one_if(kinds.has(:late_shift)),
     missed_shift: one_if(kinds.has(:missed_shift)),
+    dropped_key: one_if(kinds.has(:dropped_key)),
     repeated_key: one_if(kinds.has(:repeated_key)),
     extra_key: one_if(kinds.has(:extra_key)),
   }

@@ -6,23 +6,24 @@ import ./keyboard { Layout }
 import ./mix { Mix }
 import ./presses { Press, are_presses_of, is_clear_of }
 import ./record { Kind, Planned, Span }
-import ./rules { can_happen, stays_adjacent }
+import ./rules { can_happen, reach, stays_adjacent }
 
 // A text that's ready to be typed. A slip's place is the index of the first press that it involves.
 pub data Job { text: Str, layout: read Layout, protected: [Span], presses: [Press], mix: Mix }
 
-// The slips chosen so far, and which bytes of the text they've taken.
+// The slips chosen so far, and which bytes they've taken. There's one more byte than the text has,
+// since a slip may reach past its end.
 type Chosen { slips: List<Planned>, is_taken: List<Bool> }
-  claim every slip in @slips { slip.span.start < slip.span.end <= @is_taken.size }
+  claim every slip in @slips { slip.span.start < slip.span.end < @is_taken.size }
   claim every byte, is_taken in @is_taken {
-    is_taken == any slip in @slips { slip.span.start <= byte < slip.span.end }
+    is_taken == any slip in @slips { slip.span.start <= byte < reach(slip.kind, slip.span) }
   }
 
 // Plans a slip for each number, until no place is left. They're returned from left to right.
 pub fn plan(job: Job, numbers: [u64]) -> List<Planned> {
   proved require is_ready(job)
   claim every slip in result { is_sound(job, slip) }
-  claim every i in 1..result.size { result[i - 1].span.end <= result[i].span.start }
+  claim every i in 1..result.size { comes_before(result[i - 1], result[i]) }
   claim result.size <= numbers.size
   claim if result.size < numbers.size {
     every kind: Kind {
@@ -36,9 +37,9 @@ pub fn plan(job: Job, numbers: [u64]) -> List<Planned> {
     List.filled_by(if job.mix.weight(kind) > 0 { job.presses.size } else { 0 }, at => Size(at))
   })
 
-  var chosen = Chosen { slips: [], is_taken: List.filled(job.text.size, false) }
+  var chosen = Chosen { slips: [], is_taken: List.filled(job.text.size + 1, false) }
   for at, number in numbers {
-    invariant chosen.slips.size == at and chosen.is_taken.size == job.text.size
+    invariant chosen.slips.size == at and chosen.is_taken.size == job.text.size + 1
     invariant every slip in chosen.slips { is_sound(job, slip) }
     invariant are_apart(chosen.slips)
     invariant has_every_place(untried, job, chosen.slips)
@@ -57,7 +58,7 @@ fn draw(job: Job, chosen: Chosen, edit untried: List<List<Size>>, edit rng: Rng)
   proved require is_ready(job) and has_every_place(untried, job, chosen.slips)
   claim if result is some(slip) {
     is_sound(job, slip)
-      and has_room(slip.span, chosen.slips)
+      and has_room(slip.kind, slip.span, chosen.slips)
       and has_every_place(untried, job, chosen.slips + [slip])
   } else {
     has_every_place(untried, job, chosen.slips) and every places in untried { places.is_empty() }
@@ -97,7 +98,7 @@ fn slip_at(job: Job, chosen: Chosen, kind: Kind, place: Size, edit rng: Rng) -> 
   }
 
   span = Span { start: run[0].span.start, end: run[run.size - 1].span.end }
-  if not chosen.has_room(span) { return none }
+  if not chosen.has_room(kind, span) { return none }
 
   meant = run.map(press => press.stroke)
   outcomes = rules.outcomes(kind, meant, job.text.bytes[span.end..], job.layout)
@@ -107,18 +108,24 @@ fn slip_at(job: Job, chosen: Chosen, kind: Kind, place: Size, edit rng: Rng) -> 
   Planned { kind, span, typed: outcomes[pick].typed }
 }
 
-fn Chosen.has_room(self, span: Span) -> Bool {
+fn Chosen.has_room(self, kind: Kind, span: Span) -> Bool {
   require span.start < span.end
-  claim result == has_room(span, @slips)
+  claim result == has_room(kind, span, @slips)
 
-  not @is_taken[span.start..span.end].has(true)
+  // If two slips clash, they do so where the later one starts.
+  prove every slip in @slips {
+    byte = max(span.start, slip.span.start)
+    if byte < reach(slip.kind, slip.span) { @is_taken[byte] }
+  }
+
+  not @is_taken[span.start..reach(kind, span)].has(true)
 }
 
 fn Chosen.add(edit self, take slip: Planned) {
-  require slip.span.start < slip.span.end <= @is_taken.size
+  require slip.span.start < slip.span.end < @is_taken.size
   claim @slips == old @slips + [old slip] and @is_taken.size == old @is_taken.size
 
-  @is_taken[slip.span.start..slip.span.end].fill(true)
+  @is_taken[slip.span.start..reach(slip.kind, slip.span)].fill(true)
   @slips.push(slip)
 }
 
@@ -131,7 +138,7 @@ pub spec fn is_eligible(job: Job, kind: Kind, place: Size, slips: [Planned]) -> 
   (every i in 1..run.size { run[i - 1].span.end == run[i].span.start })
     and span.end <= job.text.size
     and can_happen(kind, run.map(press => press.stroke), job.text.bytes[span.end..], job.layout)
-    and has_room(span, slips)
+    and has_room(kind, span, slips)
 }
 
 spec fn span_at(job: Job, kind: Kind, place: Size) -> Span {
@@ -141,9 +148,13 @@ spec fn span_at(job: Job, kind: Kind, place: Size) -> Span {
   Span { start: job.presses[place].span.start, end: job.presses[last].span.end }
 }
 
-spec fn has_room(span: Span, slips: [Planned]) -> Bool {
-  every slip in slips { slip.span.end <= span.start or span.end <= slip.span.start }
+spec fn has_room(kind: Kind, span: Span, slips: [Planned]) -> Bool {
+  every slip in slips {
+    reach(slip.kind, slip.span) <= span.start or reach(kind, span) <= slip.span.start
+  }
 }
+
+spec fn comes_before(a: Planned, b: Planned) -> Bool { reach(a.kind, a.span) <= b.span.start }
 
 pub spec fn is_ready(job: Job) -> Bool {
   are_presses_of(job.presses, job.text, job.layout)
@@ -164,7 +175,7 @@ pub spec fn is_sound(job: Job, slip: Planned) -> Bool {
 spec fn are_apart(slips: [Planned]) -> Bool {
   every j in 0..slips.size {
     every i in 0..j {
-      slips[i].span.end <= slips[j].span.start or slips[j].span.end <= slips[i].span.start
+      comes_before(slips[i], slips[j]) or comes_before(slips[j], slips[i])
     }
   }
 }

@@ -14,6 +14,8 @@ pub table Kind    | keystrokes: Size {
   late_shift      | 2
   // Shift isn't down in time: "The" becomes "the".
   missed_shift    | 1
+  // A key isn't pressed hard enough: "the" becomes "te".
+  dropped_key     | 1
   // A key is pressed twice: "the" becomes "thhe".
   repeated_key    | 1
   // A finger catches a neighbor as well: "the" becomes "thre" or "ther".

@@ -4,7 +4,7 @@ import unicode
 
 import ./keyboard { Keystroke, Layout, differ_by_shift, is_mirror, is_neighbor, shared_edge }
 import ./presses { bytes_of }
-import ./record { Kind }
+import ./record { Kind, Span }
 
 // What a slip may type, and how likely that is beside its other outcomes.
 pub data Outcome { typed: Text, weight: Int }
@@ -12,8 +12,8 @@ pub data Outcome { typed: Text, weight: Int }
 // Returns all that a slip of this kind could type in place of these keystrokes. `rest` is the text
 // that follows them.
 //
-// A key is never added in front of the same character. That would only lengthen a run, which a
-// later slip could shorten again, so a run is lengthened at its end.
+// A key is never added or dropped in front of the same character, so a run such as "oo" only
+// changes length at its end. Otherwise one slip could lengthen it and another shorten it again.
 pub fn outcomes(kind: Kind, meant: [Keystroke], rest: [u8], layout: Layout) -> List<Outcome> {
   require meant.size == kind.keystrokes
   proved require every stroke in meant { layout.keystrokes.has(stroke) }
@@ -42,9 +42,16 @@ pub fn outcomes(kind: Kind, meant: [Keystroke], rest: [u8], layout: Layout) -> L
       hit = layout.flip_shift(first) else return []
       just("{hit.char}")
     }
+    :dropped_key => if comes_next(first, rest) { [] } else { just("") }
     :repeated_key => if comes_next(first, rest) { [] } else { just("{first.char}{first.char}") }
     :extra_key => add_neighbor(first, rest, layout)
   }
+}
+
+// Returns the first byte at which a later slip may start. The character after a dropped one has to
+// be typed correctly, or a slip there could put the dropped one back.
+pub fn reach(kind: Kind, span: Span) -> Int {
+  if kind is :dropped_key { span.end + 1 } else { span.end }
 }
 
 fn just(take typed: Text) -> List<Outcome> { [Outcome { typed, weight: 1 }] }
@@ -100,7 +107,7 @@ pub spec fn can_happen(kind: Kind, meant: [Keystroke], rest: [u8], layout: Layou
       and any hit in layout.keystrokes { differ_by_shift(meant[1], hit) }
     :missed_shift => first.is_shifted
       and any hit in layout.keystrokes { differ_by_shift(first, hit) }
-    :repeated_key => not bytes_of(first.char).is_prefix_of(rest)
+    :dropped_key | :repeated_key => not bytes_of(first.char).is_prefix_of(rest)
   }
 }
 

@@ -73,3 +73,8 @@ test "an extra key is a neighbor, before or after, and not the character that co
   expect typed_for(:extra_key, "z", rest: "ap") == ["az", "sz", "xz", "zs", "zx"]
   expect typed_for(:extra_key, " ").is_empty()
 }
+
+test "a key is dropped at the end of its run" {
+  expect typed_for(:dropped_key, "o", rest: each("k", "")) == [""]
+  expect typed_for(:dropped_key, "o", rest: "ok").is_empty()
+}

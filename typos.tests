@@ -69,3 +69,19 @@ test "kinds are made in proportion to their weights, however few places each has
 
   expect 440 <= doubles <= 560
 }
+
+test "the character after a dropped one is typed correctly" {
+  drops = Mix.only([:dropped_key])
+  typed = Set.of(numbers(50).map(n => mistype("abc", qwerty, 3, [n, n, n], mix: drops).text))
+  expect typed.keys().sorted() == ["ac", "b"]
+}
+
+// With "oo" a drop could cancel a repeat, and with "as" an extra key could supply the dropped one.
+test "slips never cancel each other" {
+  text = each("oo", "book", "as", "asas")
+  mix = Mix.only([:dropped_key, :repeated_key, :extra_key, :neighboring_key])
+  budget = each(2..=4)
+  for from in numbers(500) {
+    expect mistype(text, qwerty, budget, numbers(budget, from * 4), mix: mix).text != text
+  }
+}
