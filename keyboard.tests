@@ -1,4 +1,4 @@
-import ./layouts { qwerty }
+import ./layouts { azerty, dvorak, qwerty, qwertz }
 
 fn Layout.around(self, char: Char) -> Text {
   stroke = @keystroke(char) else panic("the layout has no {char}")
@@ -34,6 +34,20 @@ test "the hands meet between g and h" {
   expect qwerty.keystroke('G') is some(Keystroke { key, is_shifted: true, .. })
     and key == Key { row: 2, left_edge: 575, hand: :left, column: 0 }
   expect qwerty.keystroke('k')?.key == Key { row: 2, left_edge: 875, hand: :right, column: 2 }
+}
+
+test "the other layouts have their own neighbors" {
+  expect dvorak.around('e') == ".pouqj"
+  expect qwertz.around('y') == "as<x" and qwertz.around('ü') == "ßp+öä"
+  expect azerty.around('a') == "&ézq" and azerty.around('m') == "plù:!"
+}
+
+test "every layout has the alphabet in both cases, and the digits" {
+  layout = each(dvorak, qwertz, azerty)
+  letters = "abcdefghijklmnopqrstuvwxyz"
+  for char in "{letters}{letters.upper_ascii()}0123456789".chars {
+    expect layout.keystroke(char) is not none
+  }
 }
 
 test "keys that only meet at a corner aren't neighbors" {

@@ -28,6 +28,15 @@ pub type Span = record.Span
 // US QWERTY.
 pub const qwerty: Layout = layouts.qwerty
 
+// US Dvorak.
+pub const dvorak: Layout = layouts.dvorak
+
+// German QWERTZ.
+pub const qwertz: Layout = layouts.qwertz
+
+// French AZERTY.
+pub const azerty: Layout = layouts.azerty
+
 pub type RequestError = too_few_numbers | bad_span(Span)
 
 RequestError is Shown {

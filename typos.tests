@@ -85,3 +85,17 @@ test "slips never cancel each other" {
     expect mistype(text, qwerty, budget, numbers(budget, from * 4), mix: mix).text != text
   }
 }
+
+test "characters of several bytes slip like any others" {
+  expect mistype("Öl", qwertz, 1, [0], mix: Mix.only([:missed_shift])).text == "öl"
+  expect mistype("Mé", azerty, 1, [0], mix: Mix.only([:late_shift])).text == "M2"
+  expect mistype("süß", qwertz, 1, [0], mix: Mix.only([:swapped_hands])).text == "üsß"
+}
+
+test "any text on any layout can be undone" (text: Text, random: List<u64>, mix: Mix) {
+  layout = each(qwerty, dvorak, qwertz, azerty)
+  original = text + "Größe, déjà"
+  mistyped = mistype(original, layout, random.size, random, mix: mix)
+  expect undo(mistyped.text, mistyped.slips) == original
+  expect (mistyped.text == original) == mistyped.slips.is_empty()
+}
