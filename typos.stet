@@ -97,6 +97,21 @@ pub fn mistype(
 
 fn is_part_of(span: Span, text: Str) -> Bool { text.slice(span.start, span.end) is not none }
 
+// Returns every place where `part` appears in `text`, for `mistype` to protect. They may overlap.
+pub fn occurrences(text: Str, part: Str) -> List<Span> {
+  var spans = List<Span>()
+  if part.is_empty() { return spans }
+
+  var from: Size = 0
+  while text.bytes[from..].find_bytes(part) is some(offset) {
+    start = from + offset
+    spans.push(Span { start, end: start + part.size })
+    from = start + 1
+  }
+
+  spans
+}
+
 // Puts right the given slips of a mistyped text: all of them, or any that you pick, in their order.
 // It fails if the text doesn't have what a slip says was typed.
 pub fn undo(typed: Str, slips: [Slip]) -> Text fails Mismatch { record.undo(typed, slips) }

@@ -99,3 +99,14 @@ test "any text on any layout can be undone" (text: Text, random: List<u64>, mix:
   expect undo(mistyped.text, mistyped.slips) == original
   expect (mistyped.text == original) == mistyped.slips.is_empty()
 }
+
+test "every occurrence is found, even one that overlaps another" {
+  expect occurrences("banana", "ana") == [Span { start: 1, end: 4 }, Span { start: 3, end: 6 }]
+  expect occurrences("éé", "é") == [Span { start: 0, end: 2 }, Span { start: 2, end: 4 }]
+  expect occurrences("banana", each("", "x", "bananas")).is_empty()
+}
+
+test "protected words survive the largest budget" (random: [u64; 20]) {
+  text = "Tell Zoë or Zoë"
+  expect mistype(text, qwerty, 20, random, occurrences(text, "Zoë")).text.count("Zoë") == 2
+}
