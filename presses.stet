@@ -13,32 +13,37 @@ pub fn open_presses(text: Str, layout: Layout, protected: [Span]) -> List<Press>
   claim are_presses_of(result, text, layout)
   claim every press in result { is_clear_of(press.span, protected) }
 
-  is_protected = mark_bytes(text.size, protected)
+  is_closed = mark_bytes(text.size, protected + broken_clusters(text, layout))
   var presses = List<Press>(), end: Size = 0
-
-  // Going by what a person sees as one character keeps an accent from landing on another letter.
-  for grapheme in unicode.graphemes(text) {
-    invariant are_presses_of(presses, text, layout)
+  for char in text.chars {
+    invariant _rest.bytes == text.bytes[end..] and are_presses_of(presses, text, layout)
     invariant every press in presses {
       press.span.end <= end and is_clear_of(press.span, protected)
     }
 
-    span = Span { start: end, end: end + grapheme.size }
+    span = Span { start: end, end: end + char.utf8_size() }
     end = span.end
-    char = only_char(text[span.start..span.end]) else continue
     stroke = layout.keystroke(char) else continue
-    if not is_protected[span.start..span.end].has(true) { presses.push(Press { stroke, span }) }
+    if not is_closed[span.start..span.end].has(true) { presses.push(Press { stroke, span }) }
   }
 
   presses
 }
 
-fn only_char(text: Str) -> Char? {
-  claim if result is some(char) { text.bytes == bytes_of(char) and text.size > 0 }
+// Finds what a person sees as one character, but the layout can only type part of, such as a letter
+// with a combining accent. A slip in that part would leave the accent on some other letter.
+fn broken_clusters(text: Str, layout: Layout) -> List<Span> {
+  var spans = List<Span>(), start: Size = 0
+  for cluster in unicode.graphemes(text) {
+    end = start + cluster.size
+    if cluster.char_count() > 1 and cluster.chars.any(char => layout.keystroke(char) is none) {
+      spans.push(Span { start, end })
+    }
 
-  var rest = text
-  char = try rest.next_char()
-  if rest.is_empty() { char } else { none }
+    start = end
+  }
+
+  spans
 }
 
 // Says of each byte whether it's in a span. It's one sweep, however much the spans overlap.

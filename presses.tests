@@ -24,6 +24,12 @@ test "a letter with a combining mark, or a digit in an emoji, has no press" {
   expect open_chars("ne\u{301}e 1\u{fe0f}\u{20e3}2") == "ne 2"
 }
 
+test "a mark that has its own key is pressed like any other" {
+  thai = Layout.new([Row { indent: 0, left_hand_keys: 1, plain: "ด\u{e35}", shifted: "  " }])
+  spans = open_presses("ด\u{e35}ด\u{e34}", thai, []).map(press => press.span)
+  expect spans == [Span { start: 0, end: 3 }, Span { start: 3, end: 6 }]
+}
+
 test "protected spans may be nested, overlapping, empty or out of order" {
   expect open_chars("abcdefghij", [(8, 10), (1, 5), (2, 3), (4, 6), (7, 7)]) == "agh"
 }
