@@ -6,7 +6,7 @@ import ./keyboard { Layout }
 import ./mix { Mix }
 import ./presses { Press, are_presses_of, is_clear_of }
 import ./record { Kind, Planned, Span }
-import ./rules { can_happen, reach, stays_adjacent }
+import ./rules { can_happen, reach, stands_out, stays_adjacent }
 
 // A text that's ready to be typed. A slip's place is the index of the first press that it involves.
 pub data Job { text: Str, layout: read Layout, protected: [Span], presses: [Press], mix: Mix }
@@ -167,6 +167,7 @@ pub spec fn is_sound(job: Job, slip: Planned) -> Bool {
 
   intended = job.text.bytes[slip.span.start..slip.span.end]
   slip.typed.bytes != intended
+    and stands_out(intended, slip.typed, job.text.bytes[slip.span.end..], slip.kind)
     and job.mix.weight(slip.kind) > 0
     and is_clear_of(slip.span, job.protected)
     and stays_adjacent(slip.kind, intended, slip.typed, job.layout)

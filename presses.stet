@@ -90,3 +90,10 @@ pub spec fn is_in_any(byte: Int, spans: [Span]) -> Bool {
 }
 
 pub spec fn bytes_of(char: Char) -> [u8] { "{char}".bytes }
+
+// In UTF-8, the first byte says how long a character is, so no character's bytes begin another's.
+pub proof fn no_char_begins_another(a: Char, b: Char) {
+  about bytes_of(a), bytes_of(b)
+  claim a == b
+    or any i in 0..min(bytes_of(a).size, bytes_of(b).size) { bytes_of(a)[i] != bytes_of(b)[i] }
+}

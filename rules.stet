@@ -3,7 +3,7 @@
 import unicode
 
 import ./keyboard { Keystroke, Layout, differ_by_shift, is_mirror, is_neighbor, shared_edge }
-import ./presses { bytes_of }
+import ./presses { bytes_of, no_char_begins_another }
 import ./record { Kind, Span }
 
 // What a slip may type, and how likely that is beside its other outcomes.
@@ -18,8 +18,15 @@ pub fn outcomes(kind: Kind, meant: [Keystroke], rest: [u8], layout: Layout) -> L
   require meant.size == kind.keystrokes
   proved require every stroke in meant { layout.keystrokes.has(stroke) }
   claim result.is_empty() == not can_happen(kind, meant, rest, layout)
-  claim every outcome in result { outcome.typed.bytes != spelling(meant) }
-  claim every outcome in result { stays_adjacent(kind, spelling(meant), outcome.typed, layout) }
+  claim every outcome in result { stands_out(spelling(meant), outcome.typed, rest, kind) } by {
+    cases kind
+  }
+
+  claim every outcome in result {
+    stays_adjacent(kind, spelling(meant), outcome.typed, layout)
+  } by {
+    cases kind
+  }
 
   first = meant[0]
   match kind {
@@ -60,6 +67,12 @@ fn comes_next(stroke: Keystroke, rest: [u8]) -> Bool { rest.starts_with("{stroke
 
 // The neighbor may go down just before the right key, or just after it.
 fn add_neighbor(meant: Keystroke, rest: [u8], layout: Layout) -> List<Outcome> {
+  proved require layout.keystrokes.has(meant)
+  claim result.is_empty() == every hit in layout.keystrokes { not is_neighbor(meant, hit) }
+  spec intended = bytes_of(meant.char)
+  claim every outcome in result { stands_out(intended, outcome.typed, rest, :extra_key) }
+  claim every outcome in result { stays_adjacent(:extra_key, intended, outcome.typed, layout) }
+
   neighbors = layout.neighbors(meant)
   before = neighbors.map(hit => {
     Outcome { typed: "{hit.char}{meant.char}", weight: stray_weight(meant, hit) }
@@ -69,6 +82,17 @@ fn add_neighbor(meant: Keystroke, rest: [u8], layout: Layout) -> List<Outcome> {
     Outcome { typed: "{meant.char}{hit.char}", weight: stray_weight(meant, hit) }
   })
 
+  // Each half is quick to prove by itself.
+  prove every hit in neighbors {
+    not (bytes_of(hit.char) + intended).is_prefix_of(intended + rest)
+  } by {
+    no_char_begins_another(hit.char, meant.char)
+  }
+
+  prove every outcome in before { stands_out(intended, outcome.typed, rest, :extra_key) }
+  prove every outcome in after { stands_out(intended, outcome.typed, rest, :extra_key) }
+  prove every outcome in before { stays_adjacent(:extra_key, intended, outcome.typed, layout) }
+  prove every outcome in after { stays_adjacent(:extra_key, intended, outcome.typed, layout) }
   before + after
 }
 
@@ -109,6 +133,14 @@ pub spec fn can_happen(kind: Kind, meant: [Keystroke], rest: [u8], layout: Layou
       and any hit in layout.keystrokes { differ_by_shift(first, hit) }
     :dropped_key | :repeated_key => not bytes_of(first.char).is_prefix_of(rest)
   }
+}
+
+// Someone who reads up to here sees that the text is wrong, whatever later slips do.
+pub spec fn stands_out(intended: [u8], typed: [u8], rest: [u8], kind: Kind) -> Bool {
+  if kind is not :dropped_key { return not typed.is_prefix_of(intended + rest) }
+
+  is_one_char = every i in 1..intended.size { is_continuation_byte(intended, i) }
+  typed.is_empty() and is_one_char and not intended.is_prefix_of(rest)
 }
 
 // A slip that blames a neighboring key types what such a key would.

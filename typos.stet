@@ -10,7 +10,7 @@ import ./mix
 import ./planner { Job, is_eligible }
 import ./presses { is_clear_of, open_presses }
 import ./record { Planned, explains }
-import ./rules { stays_adjacent }
+import ./rules { reach, stands_out, stays_adjacent }
 
 pub type Hand = keyboard.Hand
 pub type Key = keyboard.Key
@@ -73,6 +73,9 @@ pub fn mistype(
     }
   }
 
+  // The slips don't cancel each other.
+  claim if succeeds { (result.text == text) == result.slips.is_empty() }
+
   claim if succeeds { result.slips.size <= budget }
   claim if succeeds and result.slips.size < budget {
     presses = open_presses(text, layout, protected)
@@ -92,7 +95,21 @@ pub fn mistype(
 
   presses = open_presses(text, layout, protected)
   job = Job { text, layout, protected, presses, mix }
-  record.carry_out(text, planner.plan(job, numbers[..budget]))
+  mistyped = record.carry_out(text, planner.plan(job, numbers[..budget]))
+  proof first_slip_shows(mistyped.slips, text, mistyped.text)
+  mistyped
+}
+
+// The texts part ways at the first slip, before any other can make up for it.
+proof fn first_slip_shows(slips: [Slip], original: Str, typed: Str) {
+  require explains(slips, original, typed)
+  require if slips.first() is some(slip) {
+    slip.typed != slip.intended
+      and stands_out(slip.intended, slip.typed, original.bytes[slip.span.end..], slip.kind)
+      and (slips.size == 1 or reach(slip.kind, slip.span) <= slips[1].span.start)
+  }
+
+  claim (typed == original) == slips.is_empty()
 }
 
 fn is_part_of(span: Span, text: Str) -> Bool { text.slice(span.start, span.end) is not none }
