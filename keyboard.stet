@@ -6,8 +6,10 @@ pub const key_width = 100
 pub type Hand = left | right | thumb
 
 pub data Key {
+  // Counted from 0 at the top.
   row: Size,
-  left_edge: Int,
+  // In hundredths of a key, from the keyboard's left edge.
+  left_edge: Size,
   hand: Hand,
   // How many keys lie between this one and the other hand's part of the row.
   column: Size,

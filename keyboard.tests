@@ -66,3 +66,7 @@ test "a layout that makes no sense is refused" {
   expect Layout.new([row(0, "", "")]) fails :too_many_left_hand_keys(0)
   expect Layout.new([row(0, "é", "É"), row(0, "e", "é")]) fails :repeated_character('é')
 }
+
+test "touching is mutual, wherever a caller puts the keys" (a: Key, b: Key) {
+  expect shared_edge(a, b) == shared_edge(b, a)
+}
