@@ -64,16 +64,18 @@ fn draw(job: Job, chosen: Chosen, edit untried: List<List<Size>>, edit rng: Rng)
     has_every_place(untried, job, chosen.slips) and every places in untried { places.is_empty() }
   }
 
-  while untried.any(places => not places.is_empty()) {
+  var kinds = Kind.all.filter(kind => not untried[Int(kind)].is_empty())
+  while not kinds.is_empty() {
     invariant has_every_place(untried, job, chosen.slips)
+    invariant every kind: Kind { kinds.has(kind) or untried[Int(kind)].is_empty() }
 
-    weights = Kind.all.map(kind => {
-      if untried[Int(kind)].is_empty() { 0.0 } else { F64(job.mix.weight(kind)) }
-    })
-
-    kind = Kind.all[rng.weighted(weights) else panic("a kind with no weight has no places")]
+    weights = kinds.map(kind => F64(job.mix.weight(kind)))
+    kind = kinds.remove(rng.weighted(weights) else panic("a kind with no weight has no places"))
     while not untried[Int(kind)].is_empty() {
       invariant has_every_place(untried, job, chosen.slips)
+      invariant every other: Kind {
+        other == kind or kinds.has(other) or untried[Int(other)].is_empty()
+      }
 
       edit places = untried[Int(kind)]
       place = places.swap_remove(rng.below(places.size))

@@ -60,6 +60,7 @@ pub fn mistype(
   protected: [Span] = [],
   mix: Mix = Mix {},
 ) -> Mistyped fails RequestError {
+  claim terminates
   claim succeeds == (numbers.size >= budget and every span in protected { is_part_of(span, text) })
 
   // The record is exact, and its slips don't overlap.
