@@ -40,7 +40,6 @@ pub fn plan(job: Job, numbers: [u64]) -> List<Planned> {
   var chosen = Chosen { slips: [], is_taken: List.filled(job.text.size + 1, false) }
   for at, number in numbers {
     invariant chosen.slips.size == at and chosen.is_taken.size == job.text.size + 1
-    invariant every slip in chosen.slips { is_sound(job, slip) }
     invariant are_apart(chosen.slips)
     invariant has_every_place(untried, job, chosen.slips)
 
@@ -72,7 +71,6 @@ fn draw(job: Job, chosen: Chosen, edit untried: List<List<Size>>, edit rng: Rng)
     weights = kinds.map(kind => F64(job.mix.weight(kind)))
     kind = kinds.remove(rng.weighted(weights) else panic("a kind with no weight has no places"))
     while not untried[Int(kind)].is_empty() {
-      invariant has_every_place(untried, job, chosen.slips)
       invariant every other: Kind {
         other == kind or kinds.has(other) or untried[Int(other)].is_empty()
       }

@@ -57,6 +57,8 @@ fn mark_bytes(size: Size, spans: [Span]) -> List<Bool> {
     invariant every done in sorted[..at] { done.end <= marks.size }
     invariant at == 0 and marks.is_empty()
       or at > 0 and every byte in sorted[at - 1].start..marks.size { marks[byte] }
+
+    // The marks are right for the spans so far, and later spans only need more marks on the end.
     invariant every byte, is_marked in marks { is_marked == is_in_any(byte, sorted[..at]) }
 
     marks.grow_to(span.start, false)

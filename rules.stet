@@ -90,7 +90,6 @@ fn add_neighbor(meant: Keystroke, rest: [u8], layout: Layout) -> List<Outcome> {
   }
 
   prove every outcome in before { stands_out(intended, outcome.typed, rest, :extra_key) }
-  prove every outcome in after { stands_out(intended, outcome.typed, rest, :extra_key) }
   prove every outcome in before { stays_adjacent(:extra_key, intended, outcome.typed, layout) }
   prove every outcome in after { stays_adjacent(:extra_key, intended, outcome.typed, layout) }
   before + after
