@@ -110,3 +110,11 @@ test "protected words survive the largest budget" (random: [u64; 20]) {
   text = "Tell Zoë or Zoë"
   expect mistype(text, qwerty, 20, random, occurrences(text, "Zoë")).text.count("Zoë") == 2
 }
+
+test "a long text with many overlapping spans is filled with slips and restored" {
+  text = "The committee will look at a quick brown fox, OK? ".repeat(1000)
+  protected = List.filled_by(10_000, at => Span { start: at, end: at + 10_000 })
+  mistyped = mistype(text, qwerty, text.size, numbers(text.size), protected)
+  expect mistyped.slips.size > 20_000 and mistyped.text[..19_999] == text[..19_999]
+  expect undo(mistyped.text, mistyped.slips) == text
+}
