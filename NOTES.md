@@ -12,3 +12,15 @@
 4. What I protect is never touched.
 5. I get as many slips as I asked for, and fewer only if no eligible place remains.
 6. A neighboring-key slip uses a key that really touches the one I meant.
+
+## Other rules
+- Line breaks, tabs and anything that needs a dead key or AltGr pass through unchanged, and no slip reaches across them.
+- A letter with a combining mark, or a digit inside an emoji, is left alone unless the layout has a key for every part of it. Text isn't normalized.
+- Protected spans may overlap and come in any order. An empty one protects nothing.
+- A slip may happen right beside a protected span, so the space before a protected word can be dropped.
+- A capital is always typed with shift, and never with caps lock. Shift stays as it was for a neighboring, extra or mirrored key.
+- A likelier neighbor is one that shares more of an edge, is in the same row (twice as likely), or is a letter for a letter or a non-letter for a non-letter (eight times).
+- An extra key that lands after the right one is never the character that comes next anyway. That would be a repeated key.
+- The numbers have to cover the whole budget, even if the text is too short to use them. Any beyond it are ignored.
+- A layout with two ways to type one character is refused. Blank out the one that isn't used.
+- `undo` checks that each slip's typed text is at its place. It can't tell if the rest of the text was edited.
