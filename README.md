@@ -82,7 +82,7 @@ For every text, layout, budget, mix and list of numbers:
 - `mistype` always ends, and fails for just the two reasons above.
 
 These are only tested:
-- That rows turn into the right positions, and that the built-in layouts match real keyboards. Every QWERTY letter's neighbors are checked, and a few keys of the others.
+- That rows turn into the right positions, and that the built-in layouts are right. Every QWERTY letter's neighbors are checked against a handwritten list, and so are a few keys of the others.
 - That the other seven kinds type what the table says, and that eligibility means what the table says. Results are compared with a separate, plain model.
 - The odds, that a larger budget keeps earlier slips, undoing only some slips, and `occurrences`.
 

@@ -9,7 +9,7 @@ fn row(indent: u16, plain: Str, shifted: Str) -> Row {
   Row { indent, left_hand_keys: 1, plain, shifted }
 }
 
-// These were read off a real keyboard.
+// These are written out by hand, and not worked out from the rows.
 test "QWERTY's letters have the neighbors that they really have" {
   for entry in [
     "q 12wa", "w 23qeas", "e 34wrsd", "r 45etdf", "t 56ryfg", "y 67tugh", "u 78yihj", "i 89uojk",
