@@ -68,6 +68,7 @@ pub fn mistype(
   claim if succeeds {
     every slip in result.slips {
       slip.typed != slip.intended
+        and not slip.intended.is_empty()
         and mix.weight(slip.kind) > 0
         and is_clear_of(slip.span, protected)
         and stays_adjacent(slip.kind, slip.intended, slip.typed, layout)
@@ -117,17 +118,68 @@ fn is_part_of(span: Span, text: Str) -> Bool { text.slice(span.start, span.end) 
 
 // Returns every place where `part` appears in `text`, for `mistype` to protect. They may overlap.
 pub fn occurrences(text: Str, part: Str) -> List<Span> {
+  claim terminates
+  claim never panics
+  claim every span in result { is_occurrence(span, text, part) }
+  claim every start in 0..text.size {
+    if not part.is_empty() and appears_at(text, part, start) {
+      any span in result { span.start == start }
+    }
+  }
+
+  // They're from left to right, and none comes twice.
+  claim every i in 1..result.size { result[i - 1].start < result[i].start }
+
   var spans = List<Span>()
   if part.is_empty() { return spans }
 
   var from: Size = 0
   while text.bytes[from..].find_bytes(part) is some(offset) {
+    invariant from <= text.size
+    invariant every span in spans { is_occurrence(span, text, part) and span.start < from }
+    invariant every start in 0..from {
+      if appears_at(text, part, start) {
+        any span in spans { span.start == start }
+      }
+    }
+
+    invariant every i in 1..spans.size { spans[i - 1].start < spans[i].start }
+    decreases text.size - from
+
     start = from + offset
+    prove every at in from..start { not appears_at(text.bytes[from..], part, at - from) }
+    proof utf8_match(text, part, start)
     spans.push(Span { start, end: start + part.size })
     from = start + 1
   }
 
+  prove every at in from..text.size { not appears_at(text.bytes[from..], part, at - from) }
   spans
+}
+
+// The span holds just `part`, and is whole characters, so `mistype` accepts it.
+spec fn is_occurrence(span: Span, text: Str, part: Str) -> Bool {
+  not part.is_empty() and text.slice(span.start, span.end) == part
+}
+
+// No slip includes a byte of a word that's protected by its `occurrences`, wherever it appears.
+pub proof fn protected_words_are_untouched(
+  text: Str,
+  layout: Layout,
+  budget: Size,
+  numbers: [u64],
+  word: Str,
+  mix: Mix,
+) {
+  claim if mistype(text, layout, budget, numbers, occurrences(text, word), mix) returns mistyped {
+    every start in 0..text.size {
+      if not word.is_empty() and appears_at(text, word, start) {
+        every slip in mistyped.slips {
+          start + word.size <= slip.span.start or slip.span.end <= start
+        }
+      }
+    }
+  }
 }
 
 // Puts right the given slips of a mistyped text: all of them, or any that you pick, in their order.

@@ -106,6 +106,21 @@ test "every occurrence is found, even one that overlaps another" {
   expect occurrences("banana", each("", "x", "bananas")).is_empty()
 }
 
+table Letter | char: Str {
+  a          | "a"
+  e_acute    | "é"
+  e_grave    | "è"
+}
+
+fn spelled(letters: [Letter]) -> Text { letters.map(letter => letter.char).join("") }
+
+test "occurrences agrees with trying every offset" (letters: List<Letter>, wanted: [Letter; 3]) {
+  text = spelled(letters)
+  part = spelled(wanted[..each(1..=3)])
+  spans = List.filled_by(text.size, start => Span { start, end: start + part.size })
+  expect occurrences(text, part) == spans.filter(span => text.slice(span.start, span.end) == part)
+}
+
 test "protected words survive the largest budget" (random: [u64; 20]) {
   text = "Tell Zoë or Zoë"
   expect mistype(text, qwerty, 20, random, occurrences(text, "Zoë")).text.count("Zoë") == 2
