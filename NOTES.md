@@ -23,4 +23,4 @@
 - An extra key that lands after the right one is never the character that comes next anyway. That would be a repeated key.
 - The numbers have to cover the whole budget, even if the text is too short to use them. Any beyond it are ignored.
 - A layout with two ways to type one character is refused. Blank out the one that isn't used.
-- `undo` checks that each slip's typed text is at its place. It can't tell if the rest of the text was edited.
+- `undo` checks that each slip's typed text is at its place, and refuses slips that are out of order or given twice. It can't tell if the rest of the text was edited.

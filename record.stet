@@ -89,6 +89,9 @@ pub fn undo(typed: Str, slips: [Slip]) -> Text fails Mismatch {
       }
     }
 
+    // A dropped key takes up no typed bytes, so only its span shows that it's been given twice.
+    if index > 0 and slip.span.start < slips[index - 1].span.end { fail Mismatch { index } }
+
     end = slip.typed_start + slip.typed.size
     gap = typed.slice(done, slip.typed_start) else fail Mismatch { index }
     if typed.slice(slip.typed_start, end) != slip.typed { fail Mismatch { index } }

@@ -32,6 +32,12 @@ test "slips that are out of order are refused" {
   expect undo(sample().text, sample().slips.reversed()) fails Mismatch { index: 1 }
 }
 
+// A slip that typed nothing matches the text however often it's given.
+test "a slip that's given twice is refused" {
+  slip = sample().slips[each(0..3)]
+  expect undo(sample().text, [slip, slip]) fails Mismatch { index: 1 }
+}
+
 test "a forged record is refused or undone, and never panics" (typed: Text, slips: List<Slip>) {
   restored = undo(typed, slips) catch _ { return }
   expect restored.size == typed.size + slips.sum(slip => slip.intended.size - slip.typed.size)
