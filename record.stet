@@ -1,5 +1,7 @@
 // The record of a text's slips, and how to get from either text to the other.
 
+part proofs/record
+
 // The ways to slip, and how many of the intended keystrokes each one involves.
 pub table Kind    | keystrokes: Size {
   // A key that touches the right one: "the" becomes "thw".
@@ -76,18 +78,16 @@ pub fn carry_out(text: Str, plan: [Planned]) -> Mistyped {
 
 // Puts right the given slips, which may be all of a mistyped text's or just some, in their order.
 pub fn undo(typed: Str, slips: [Slip]) -> Text fails Mismatch {
-  claim every original: Text {
-    if explains(slips, original, typed) { succeeds and result == original }
-  }
+  claim terminates
+  claim never panics
+  claim succeeds == can_be_undone(slips, typed)
+  claim if succeeds { result.bytes == put_right(typed, slips) }
 
   var output = "", done: Size = 0
   for index, slip in slips {
     invariant done == typed_end_before(slips, index)
-    invariant every original: Text {
-      if explains(slips, original, typed) {
-        output.bytes == original.bytes[..end_before(slips, index)]
-      }
-    }
+    invariant can_be_undone(slips[..index], typed)
+    invariant output.bytes == put_right_so_far(typed, slips[..index])
 
     // A dropped key takes up no typed bytes, so only its span shows that it's been given twice.
     if index > 0 and slip.span.start < slips[index - 1].span.end { fail Mismatch { index } }
@@ -102,6 +102,53 @@ pub fn undo(typed: Str, slips: [Slip]) -> Text fails Mismatch {
 
   output.add(typed[done..])
   output
+}
+
+// The slips are in order, none comes twice, and the text has what each says was typed.
+pub spec fn can_be_undone(slips: [Slip], typed: Str) -> Bool {
+  every i, slip in slips {
+    end = slip.typed_start + slip.typed.size
+    end_before(slips, i) <= slip.span.start
+      and typed_end_before(slips, i) <= slip.typed_start
+      and typed.is_boundary(slip.typed_start)
+      and typed.is_boundary(end)
+      and typed.bytes[slip.typed_start..end] == slip.typed.bytes
+  }
+}
+
+// The mistyped text, with what was intended in place of each of these slips.
+pub spec fn put_right(typed: [u8], slips: [Slip]) -> [u8] {
+  put_right_so_far(typed, slips) + between(typed, typed_end_before(slips, slips.size), typed.size)
+}
+
+spec fn put_right_so_far(typed: [u8], slips: [Slip]) -> [u8] {
+  last = slips.last() else return []
+  gap = between(typed, typed_end_before(slips, slips.size - 1), last.typed_start)
+  put_right_so_far(typed, slips[..slips.size - 1]) + gap + last.intended.bytes
+}
+
+// The original text, with what was typed in place of each of these slips.
+pub spec fn with_slips(original: [u8], slips: [Slip]) -> [u8] {
+  with_slips_so_far(original, slips)
+    + between(original, end_before(slips, slips.size), original.size)
+}
+
+spec fn with_slips_so_far(original: [u8], slips: [Slip]) -> [u8] {
+  last = slips.last() else return []
+  gap = between(original, end_before(slips, slips.size - 1), last.span.start)
+  with_slips_so_far(original, slips[..slips.size - 1]) + gap + last.typed.bytes
+}
+
+spec fn between(bytes: [u8], start: Int, end: Int) -> [u8] {
+  if 0 <= start <= end <= bytes.size { bytes[start..end] } else { [] }
+}
+
+pub spec fn among(slips: [Slip], picked: [Slip]) -> [Slip] {
+  slips.filter(slip => picked.has(slip))
+}
+
+pub spec fn other_than(slips: [Slip], picked: [Slip]) -> [Slip] {
+  slips.filter(slip => not picked.has(slip))
 }
 
 // The slips are in order, each is where it says in both texts, and the texts are otherwise the

@@ -9,7 +9,7 @@ import ./layouts
 import ./mix
 import ./planner { Job, is_eligible }
 import ./presses { is_clear_of, open_presses }
-import ./record { Planned, explains }
+import ./record { Planned, among, explains, other_than, with_slips }
 import ./rules { reach, stands_out, stays_adjacent }
 
 pub type Hand = keyboard.Hand
@@ -196,5 +196,29 @@ pub proof fn undoing_restores_the_original(
 ) {
   claim if mistype(text, layout, budget, numbers, protected, mix) returns mistyped {
     undo(mistyped.text, mistyped.slips) == text
+  }
+
+  if mistype(text, layout, budget, numbers, protected, mix) returns mistyped {
+    record.all_can_be_undone(mistyped.slips, text, mistyped.text)
+  }
+}
+
+// Whichever slips are picked, undoing them succeeds, and gives the original with just the others.
+pub proof fn undoing_some_leaves_the_others(
+  text: Str,
+  layout: Layout,
+  budget: Size,
+  numbers: [u64],
+  protected: [Span],
+  mix: Mix,
+  picked: [Slip],
+) {
+  claim if mistype(text, layout, budget, numbers, protected, mix) returns mistyped {
+    undo(mistyped.text, among(mistyped.slips, picked)).bytes
+      == with_slips(text, other_than(mistyped.slips, picked))
+  }
+
+  if mistype(text, layout, budget, numbers, protected, mix) returns mistyped {
+    record.any_can_be_undone(mistyped.slips, text, mistyped.text, picked)
   }
 }

@@ -100,6 +100,21 @@ test "any text on any layout can be undone" (text: Text, random: List<u64>, mix:
   expect (mistyped.text == original) == mistyped.slips.is_empty()
 }
 
+test "undoing any of the slips leaves just the others" (random: [u64; 8], picks: [Bool; 8]) {
+  text = "Größe süß, Allee"
+  mistyped = mistype(text, qwertz, 8, random)
+  var picked = List<Slip>(), expected = copy text
+  for at, slip in reverse mistyped.slips {
+    if picks[at] {
+      picked.insert(0, slip)
+    } else {
+      expected.replace_range(slip.span.start, slip.span.end, slip.typed)
+    }
+  }
+
+  expect undo(mistyped.text, picked) == expected
+}
+
 test "every occurrence is found, even one that overlaps another" {
   expect occurrences("banana", "ana") == [Span { start: 1, end: 4 }, Span { start: 3, end: 6 }]
   expect occurrences("éé", "é") == [Span { start: 0, end: 2 }, Span { start: 2, end: 4 }]

@@ -1,0 +1,53 @@
+// Why undoing some of a text's slips leaves just the others.
+
+part of record
+
+pub proof fn any_can_be_undone(slips: [Slip], original: Str, typed: Str, picked: [Slip]) {
+  require explains(slips, original, typed)
+  claim can_be_undone(among(slips, picked), typed)
+  claim put_right(typed, among(slips, picked)) == with_slips(original, other_than(slips, picked))
+
+  agree_so_far(slips, original, typed, picked, slips.size)
+}
+
+// The two ways to get there agree as far as the end of the first `count` slips.
+proof fn agree_so_far(slips: [Slip], original: Str, typed: Str, picked: [Slip], count: Int) {
+  require 0 <= count <= slips.size and explains(slips, original, typed)
+  decreases count
+
+  spec undone = among(slips[..count], picked)
+  spec left = other_than(slips[..count], picked)
+  spec typed_from = typed_end_before(undone, undone.size)
+  spec from = end_before(left, left.size)
+  claim typed_from <= typed_end_before(slips, count) <= typed.size
+  claim from <= end_before(slips, count) <= original.size
+  claim end_before(undone, undone.size) <= end_before(slips, count)
+  claim can_be_undone(undone, typed)
+  claim put_right_so_far(typed, undone) + between(typed, typed_from, typed_end_before(slips, count))
+    == with_slips_so_far(original, left) + between(original, from, end_before(slips, count))
+
+  if count > 0 {
+    agree_so_far(slips, original, typed, picked, count - 1)
+    slip = slips[count - 1]
+    prove is_accurate(slips, count - 1, original, typed)
+    prove slips[..count] == slips[..count - 1] + [slip]
+    were_undone = among(slips[..count - 1], picked)
+    were_left = other_than(slips[..count - 1], picked)
+    if picked.has(slip) {
+      prove undone == were_undone + [slip] and left == were_left
+      prove undone[..undone.size - 1] == were_undone
+    } else {
+      prove undone == were_undone and left == were_left + [slip]
+      prove left[..left.size - 1] == were_left
+    }
+  }
+}
+
+pub proof fn all_can_be_undone(slips: [Slip], original: Str, typed: Str) {
+  require explains(slips, original, typed)
+  claim can_be_undone(slips, typed) and put_right(typed, slips) == original.bytes
+
+  any_can_be_undone(slips, original, typed, slips)
+  filter_all(slips, slip => slips.has(slip))
+  filter_none(slips, slip => not slips.has(slip))
+}
