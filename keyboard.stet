@@ -1,5 +1,7 @@
 // Where a keyboard's keys are, and what each one types.
 
+part proofs/keyboard
+
 // Distances along a row are measured in hundredths of a key.
 pub const key_width = 100
 
@@ -46,19 +48,46 @@ LayoutError is Shown {
 
 // Builds a layout from its rows, top first. The space bar is added for you.
 pub fn Layout.new(rows: [Row]) -> Layout fails LayoutError {
+  claim terminates
+  claim never panics
+  claim succeeds == ((every row in rows { is_well_formed(row) }) and has_no_repeats(rows))
+
+  // Each character of the rows is typed by a key in its place, and there's nothing else but a
+  // space.
+  claim if succeeds {
+    every slot: Slot {
+      if char_at(rows, slot) != ' ' { fills(result.keystrokes, rows, slot) }
+    }
+  }
+
+  claim if succeeds {
+    every stroke in result.keystrokes { is_space_bar(stroke, rows) or is_as_drawn(stroke, rows) }
+  }
+
+  claim if succeeds {
+    any stroke in result.keystrokes { is_space_bar(stroke, rows) }
+  }
+
   // A thumb doesn't stray onto the letters, nor a finger onto the space bar, so it's set a row
   // apart, where it has no neighbors.
   space_bar = Key { row: rows.size + 1, left_edge: 0, hand: :thumb, column: 0 }
   var layout = Layout { keystrokes: [Keystroke { char: ' ', key: space_bar, is_shifted: false }] }
 
   for number, row in rows {
+    invariant every done in rows[..number] { is_well_formed(done) }
+    invariant is_built_up_to(layout.keystrokes, rows, number, 0)
+
     plain = row.plain.char_list()
     shifted = row.shifted.char_list()
     if plain.size != shifted.size { fail :uneven_row(number) }
     if row.left_hand_keys > plain.size { fail :too_many_left_hand_keys(number) }
 
     for position in 0..plain.size {
+      invariant is_built_up_to(layout.keystrokes, rows, number, position)
+
       key = row.key(number, position)
+      prove char_at(rows, Slot { row: number, position, is_shifted: false }) == plain[position]
+      prove char_at(rows, Slot { row: number, position, is_shifted: true }) == shifted[position]
       layout.add(Keystroke { char: plain[position], key, is_shifted: false })
       layout.add(Keystroke { char: shifted[position], key, is_shifted: true })
     }
@@ -77,6 +106,11 @@ fn Row.key(self, row: Size, position: Size) -> Key {
 }
 
 fn Layout.add(edit self, stroke: Keystroke) fails LayoutError {
+  claim fails == (stroke.char != ' ' and any other in old @keystrokes { other.char == stroke.char })
+  claim if succeeds {
+    @keystrokes == if stroke.char == ' ' { old @keystrokes } else { old @keystrokes + [stroke] }
+  }
+
   if stroke.char == ' ' { return }
   if @keystroke(stroke.char) is not none { fail :repeated_character(stroke.char) }
   @keystrokes.push(stroke)
@@ -93,6 +127,10 @@ pub fn Layout.keystroke(self, char: Char) -> Keystroke? {
 // Returns what's typed by each key that touches this one, with shift held the same way.
 pub fn Layout.neighbors(self, stroke: Keystroke) -> List<Keystroke> {
   claim every other in result { @keystrokes.has(other) and is_neighbor(stroke, other) }
+  claim every other in @keystrokes {
+    if is_neighbor(stroke, other) { result.has(other) }
+  }
+
   claim result.is_empty() == every other in @keystrokes { not is_neighbor(stroke, other) }
 
   @keystrokes.filter(other => {
@@ -156,4 +194,78 @@ spec fn are_distinct(strokes: [Keystroke]) -> Bool {
   every a in strokes {
     every b in strokes { a.char != b.char or a == b }
   }
+}
+
+// Two characters are neighbors just if they're written next to each other in a row, or in rows that
+// follow each other and less than a key apart. This goes by the rows alone, and not by any `Key`.
+pub proof fn neighbors_are_as_written(rows: [Row], a: Slot, b: Slot) {
+  require char_at(rows, a) != ' ' and char_at(rows, b) != ' '
+
+  claim if Layout.new(rows) returns layout {
+    offset = rows[a.row].indent + 100 * a.position - rows[b.row].indent - 100 * b.position
+    is_beside = a.row == b.row and (a.position - b.position).abs() == 1
+    is_stacked = (a.row - b.row).abs() == 1 and offset.abs() < 100
+    layout.keystroke(char_at(rows, a)) is some(meant)
+      and layout.keystroke(char_at(rows, b)) is some(hit)
+      and is_neighbor(meant, hit) == (a.is_shifted == b.is_shifted and (is_beside or is_stacked))
+  }
+}
+
+pub proof fn the_space_bar_has_no_neighbors(rows: [Row]) {
+  claim if Layout.new(rows) returns layout {
+    layout.keystroke(' ') is some(space)
+      and every other in layout.keystrokes { not are_adjacent(space.key, other.key) }
+  }
+}
+
+// Where a character is written in a layout's rows.
+pub spec data Slot { row: Int, position: Int, is_shifted: Bool }
+
+// Outside the rows it's a space, as it is for a gap.
+spec fn char_at(rows: [Row], slot: Slot) -> Char {
+  row = rows.get(slot.row) else return ' '
+  chars = if slot.is_shifted { row.shifted.chars.remaining() } else { row.plain.chars.remaining() }
+  chars.get(slot.position) else ' '
+}
+
+spec fn is_well_formed(row: Row) -> Bool {
+  row.left_hand_keys <= row.plain.char_count() == row.shifted.char_count()
+}
+
+spec fn has_no_repeats(rows: [Row]) -> Bool {
+  every a: Slot {
+    every b: Slot {
+      a == b or char_at(rows, a) == ' ' or char_at(rows, a) != char_at(rows, b)
+    }
+  }
+}
+
+// Keys follow each other from the row's indent, and columns count away from where the hands meet.
+spec fn is_in_slot(stroke: Keystroke, rows: [Row], slot: Slot) -> Bool {
+  row = rows.get(slot.row) else return false
+  stroke.char == char_at(rows, slot)
+    and stroke.is_shifted == slot.is_shifted
+    and stroke.key.row == slot.row
+    and stroke.key.left_edge == row.indent + 100 * slot.position
+    and match stroke.key.hand {
+      :left => slot.position + stroke.key.column + 1 == row.left_hand_keys
+      :right => slot.position == row.left_hand_keys + stroke.key.column
+      :thumb => false
+    }
+}
+
+spec fn fills(strokes: [Keystroke], rows: [Row], slot: Slot) -> Bool {
+  any stroke in strokes { is_in_slot(stroke, rows, slot) }
+}
+
+spec fn is_as_drawn(stroke: Keystroke, rows: [Row]) -> Bool {
+  stroke.char != ' ' and any slot: Slot { is_in_slot(stroke, rows, slot) }
+}
+
+// It's too far below the last row to touch it.
+spec fn is_space_bar(stroke: Keystroke, rows: [Row]) -> Bool {
+  stroke.char == ' '
+    and stroke.key.hand is :thumb
+    and stroke.key.row > rows.size
+    and not stroke.is_shifted
 }

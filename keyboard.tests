@@ -67,6 +67,18 @@ test "a layout that makes no sense is refused" {
   expect Layout.new([row(0, "é", "É"), row(0, "e", "é")]) fails :repeated_character('é')
 }
 
+test "a character can't be on both sides of one key" {
+  expect Layout.new([row(0, "a", "a")]) fails :repeated_character('a')
+}
+
+test "each refusal says what's wrong" {
+  expect "{LayoutError.uneven_row(1)}"
+    == "row 1 has different numbers of plain and shifted characters"
+  expect "{LayoutError.too_many_left_hand_keys(0)}"
+    == "row 0 gives the left hand more keys than it has"
+  expect "{LayoutError.repeated_character('é')}" == "the layout has more than one way to type 'é'"
+}
+
 test "touching is mutual, wherever a caller puts the keys" (a: Key, b: Key) {
   expect shared_edge(a, b) == shared_edge(b, a)
 }
