@@ -1,19 +1,21 @@
-// Checks the package against a plain list of every slip that README.md allows. The model knows a
-// few keys of a US keyboard by heart, and uses none of the package's geometry or rules.
+// Checks the package against a plain list of every slip that README.md allows. The model takes its
+// keys from the table of real keyboards, and uses none of the package's geometry or rules.
 
-import typos { Kind, Mix, Span, mistype, qwerty, undo }
+import typos { Kind, Mix, Span, mistype, undo }
 
-// A character, and what it becomes by a neighboring key, the other hand or the other shift.
-table Symbol | char: Str | hand: Int | near: Str | mirror: Str | flip: Str | is_shifted: Bool {
-  a          | "a"       | 1         | "qwsz"    | ";"         | "A"       | false
-  s          | "s"       | 1         | "weadzx"  | "l"         | "S"       | false
-  l          | "l"       | 2         | "opk;,."  | "s"         | "L"       | false
-  capital_a  | "A"       | 1         | "QWSZ"    | ":"         | "a"       | true
-  capital_l  | "L"       | 2         | "OPK:<>"  | "S"         | "l"       | true
-  bracket    | "]"       | 2         | `=[\'`    | ""          | "}"       | false
-  space      | " "       | 3         | ""        | ""          | ""        | false
-  // No key types this one.
-  foreign    | "é"       | 0         | ""        | ""          | ""        | false
+import ./keyboards { Board, Symbol }
+
+// With only a few characters, generated texts often have doubles and neighbors side by side.
+table Sample | char: Str {
+  a          | "a"
+  s          | "s"
+  l          | "l"
+  capital_a  | "A"
+  capital_l  | "L"
+  bracket    | "]"
+  space      | " "
+  // No key of a US keyboard types this one.
+  foreign    | "é"
 }
 
 data Cell { symbol: Symbol, is_protected: Bool }
@@ -21,13 +23,23 @@ data Cell { symbol: Symbol, is_protected: Bool }
 // `first` and `last` are positions of characters.
 data Possible { kind: Kind, first: Int, last: Int, typed: Text }
 
-fn Symbol.is_letter(self) -> Bool { self is not (:bracket | :space) }
+fn is_letter(symbol: Symbol) -> Bool {
+  symbol.char[0].is_letter() or "äöüÄÖÜßàçéèùµ".contains(symbol.char)
+}
+
+fn symbol_for(char: Str, symbols: [Symbol]) -> Symbol {
+  symbols.first_where(symbol => symbol.char == char) else Symbol { char }
+}
+
+fn unprotected(symbols: [Symbol]) -> List<Cell> {
+  symbols.map(symbol => Cell { symbol, is_protected: false })
+}
 
 fn possible_slips(cells: [Cell]) -> List<Possible> {
   var all = List<Possible>()
   for first in 0..cells.size {
     for last in first..min(first + 3, cells.size) {
-      if cells[last].is_protected or cells[last].symbol is :foreign { break }
+      if cells[last].is_protected or cells[last].symbol.hand is none { break }
       next = cells.get(last + 1)?.symbol.char else ""
       for (kind, typed) in slips_of(cells[first..last + 1].map(cell => cell.symbol), next) {
         all.push(Possible { kind, first, last, typed })
@@ -49,7 +61,7 @@ fn slips_of(run: [Symbol], next: Str) -> List<(Kind, Text)> {
       }
 
       if x.mirror != "" { slips.push((:mirrored_key, x.mirror)) }
-      if x.is_shifted { slips.push((:missed_shift, x.flip)) }
+      if x.is_shifted and x.flip != "" { slips.push((:missed_shift, x.flip)) }
       if x.char != next {
         slips.push((:dropped_key, ""))
         slips.push((:repeated_key, x.char.repeat(2)))
@@ -61,7 +73,7 @@ fn slips_of(run: [Symbol], next: Str) -> List<(Kind, Text)> {
         slips.push((:late_shift, x.char + y.flip))
       }
     }
-    [x, y, z] => if x.is_letter() and z.is_letter() and x.is_shifted == z.is_shifted {
+    [x, y, z] => if is_letter(x) and is_letter(z) and x.is_shifted == z.is_shifted {
       if x == y and y != z { slips.push((:wrong_double, x.char + z.char.repeat(2))) }
       if x != y and y == z { slips.push((:wrong_double, x.char.repeat(2) + z.char)) }
     }
@@ -81,14 +93,14 @@ fn span_of(cells: [Cell], first: Int, last: Int) -> Span {
   Span { start: spelled(cells[..first]).size, end: spelled(cells[..last + 1]).size }
 }
 
-fn check_against_model(cells: [Cell], kinds: [Kind], numbers: [u64]) {
+fn check_against_model(board: Board, cells: [Cell], kinds: [Kind], numbers: [u64]) {
   text = spelled(cells)
   var protected = List<Span>()
   for at, cell in cells {
     if cell.is_protected { protected.push(span_of(cells, at, at)) }
   }
 
-  mistyped = mistype(text, qwerty, numbers.size, numbers, protected, Mix.only(kinds))
+  mistyped = mistype(text, board.layout(), numbers.size, numbers, protected, Mix.only(kinds))
   allowed = possible_slips(cells).filter(slip => kinds.has(slip.kind))
 
   // Each slip is one that's allowed, and they're in order with room between them.
@@ -124,24 +136,60 @@ fn check_against_model(cells: [Cell], kinds: [Kind], numbers: [u64]) {
   }
 }
 
+const known: List<List<Symbol>> = Board.all.map(board => board.symbols())
+
 test "any request agrees with the model" (
-  cells: List<Cell>,
+  samples: List<(Sample, Bool)>,
   kinds: List<Kind>,
   numbers: List<u64>,
 ) {
-  check_against_model(cells, kinds, numbers)
-  check_against_model(cells.map(cell => Cell { ..cell, is_protected: false }), Kind.all, numbers)
+  cells = samples.map(((sample, is_protected)) => {
+    Cell { symbol: symbol_for(sample.char, known[Int(Board.us)]), is_protected }
+  })
+
+  check_against_model(:us, cells, kinds, numbers)
+  check_against_model(:us, unprotected(cells.map(cell => cell.symbol)), Kind.all, numbers)
 }
 
 test "every text of three characters agrees with the model, for each kind and for all" {
-  for x in Symbol.all {
-    for y in Symbol.all {
-      for z in Symbol.all {
-        cells = [x, y, z].map(symbol => Cell { symbol, is_protected: false })
-        numbers = [x, y, z].map(symbol => u64(Int(symbol)))
-        for kind in Kind.all { check_against_model(cells, [kind], numbers) }
-        check_against_model(cells, Kind.all, numbers)
+  for x in Sample.all {
+    for y in Sample.all {
+      for z in Sample.all {
+        cells = unprotected([x, y, z].map(sample => symbol_for(sample.char, known[Int(Board.us)])))
+        numbers = [x, y, z].map(sample => u64(Int(sample)))
+        for kind in Kind.all { check_against_model(:us, cells, [kind], numbers) }
+        check_against_model(:us, cells, Kind.all, numbers)
       }
     }
   }
+}
+
+// The other characters give each key a place for every kind of slip that it can have.
+test "every key of every layout agrees with the model, for each kind" {
+  board = each(Board.all)
+  symbols = known[Int(board)]
+  for at, symbol in symbols {
+    chars: List<Text> = ["K", symbol.char, symbol.char, if symbol.is_shifted { "E" } else { "e" }]
+    cells = unprotected(chars.map(char => symbol_for(char, symbols)))
+    for kind in Kind.all {
+      check_against_model(board, cells, [kind], [u64(at), 1, 2, 3, 4])
+    }
+  }
+}
+
+type Choice = first | second | third | fourth
+
+test "any few keys of any layout agree with the model" (
+  board: Board,
+  keys: [u16; 4],
+  choices: List<(Choice, Bool)>,
+  numbers: List<u64>,
+) {
+  symbols = known[Int(board)]
+  cells = choices.map(((choice, is_protected)) => {
+    Cell { symbol: symbols[Int(keys[Int(choice)]) % symbols.size], is_protected }
+  })
+
+  check_against_model(board, cells, Kind.all, numbers)
+  check_against_model(board, unprotected(cells.map(cell => cell.symbol)), Kind.all, numbers)
 }
