@@ -143,7 +143,11 @@ pub fn Layout.mirror(self, stroke: Keystroke) -> Keystroke? {
   claim (result is none) == every other in @keystrokes { not is_mirror(stroke, other) }
   claim if result is some(other) { @keystrokes.has(other) and is_mirror(stroke, other) }
 
-  @keystrokes.first_where(other => is_mirror(stroke, other))
+  @keystrokes.first_where(other => {
+    other.key.hand != stroke.key.hand
+      and (other.key.row, other.key.column, other.is_shifted)
+        == (stroke.key.row, stroke.key.column, stroke.is_shifted)
+  })
 }
 
 // Returns what the same key types with shift the other way.
@@ -151,16 +155,9 @@ pub fn Layout.flip_shift(self, stroke: Keystroke) -> Keystroke? {
   claim (result is none) == every other in @keystrokes { not differ_by_shift(stroke, other) }
   claim if result is some(other) { @keystrokes.has(other) and differ_by_shift(stroke, other) }
 
-  @keystrokes.first_where(other => differ_by_shift(stroke, other))
-}
-
-pub fn differ_by_shift(a: Keystroke, b: Keystroke) -> Bool {
-  a.key == b.key and a.is_shifted != b.is_shifted
-}
-
-pub fn is_mirror(a: Keystroke, b: Keystroke) -> Bool {
-  a.key.hand != b.key.hand
-    and (a.key.row, a.key.column, a.is_shifted) == (b.key.row, b.key.column, b.is_shifted)
+  @keystrokes.first_where(
+    other => other.key == stroke.key and other.is_shifted != stroke.is_shifted
+  )
 }
 
 // Returns the length of the border between two keys, which is 0 unless they're adjacent.
@@ -188,6 +185,18 @@ pub spec fn are_adjacent(a: Key, b: Key) -> Bool {
 
 pub spec fn is_neighbor(a: Keystroke, b: Keystroke) -> Bool {
   are_adjacent(a.key, b.key) and a.is_shifted == b.is_shifted
+}
+
+// The same finger of the other hand presses it, in the same row and with shift as it was.
+pub spec fn is_mirror(a: Keystroke, b: Keystroke) -> Bool {
+  a.key.hand != b.key.hand
+    and a.key.row == b.key.row
+    and a.key.column == b.key.column
+    and a.is_shifted == b.is_shifted
+}
+
+pub spec fn differ_by_shift(a: Keystroke, b: Keystroke) -> Bool {
+  a.key == b.key and a.is_shifted != b.is_shifted
 }
 
 spec fn are_distinct(strokes: [Keystroke]) -> Bool {

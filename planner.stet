@@ -6,7 +6,7 @@ import ./keyboard { Layout }
 import ./mix { Mix }
 import ./presses { Press, are_presses_of, is_clear_of }
 import ./record { Kind, Planned, Span }
-import ./rules { can_happen, reach, stands_out, stays_adjacent }
+import ./rules { can_happen, reach, stands_out, is_as_labeled }
 
 // A text that's ready to be typed. A slip's place is the index of the first press that it involves.
 pub data Job { text: Str, layout: read Layout, protected: [Span], presses: [Press], mix: Mix }
@@ -101,6 +101,11 @@ fn slip_at(job: Job, chosen: Chosen, kind: Kind, place: Size, edit rng: Rng) -> 
   if not chosen.has_room(kind, span) { return none }
 
   meant = run.map(press => press.stroke)
+  prove rules.spelling(meant) == job.text.bytes[span.start..span.end] by {
+    rules.short_spellings(meant)
+    cases run.size
+  }
+
   outcomes = rules.outcomes(kind, meant, job.text.bytes[span.end..], job.layout)
   if outcomes.is_empty() { return none }
   weights = outcomes.map(outcome => F64(outcome.weight))
@@ -170,7 +175,7 @@ pub spec fn is_sound(job: Job, slip: Planned) -> Bool {
     and stands_out(intended, slip.typed, job.text.bytes[slip.span.end..], slip.kind)
     and job.mix.weight(slip.kind) > 0
     and is_clear_of(slip.span, job.protected)
-    and stays_adjacent(slip.kind, intended, slip.typed, job.layout)
+    and is_as_labeled(slip.kind, intended, slip.typed, job.layout)
 }
 
 spec fn are_apart(slips: [Planned]) -> Bool {

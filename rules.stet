@@ -22,12 +22,11 @@ pub fn outcomes(kind: Kind, meant: [Keystroke], rest: [u8], layout: Layout) -> L
     cases kind
   }
 
-  claim every outcome in result {
-    stays_adjacent(kind, spelling(meant), outcome.typed, layout)
-  } by {
+  claim every outcome in result { is_as_labeled(kind, spelling(meant), outcome.typed, layout) } by {
     cases kind
   }
 
+  proof short_spellings(meant)
   first = meant[0]
   match kind {
     :neighboring_key => layout.neighbors(first).map(hit => {
@@ -71,7 +70,7 @@ fn add_neighbor(meant: Keystroke, rest: [u8], layout: Layout) -> List<Outcome> {
   claim result.is_empty() == every hit in layout.keystrokes { not is_neighbor(meant, hit) }
   spec intended = bytes_of(meant.char)
   claim every outcome in result { stands_out(intended, outcome.typed, rest, :extra_key) }
-  claim every outcome in result { stays_adjacent(:extra_key, intended, outcome.typed, layout) }
+  claim every outcome in result { is_as_labeled(:extra_key, intended, outcome.typed, layout) }
 
   neighbors = layout.neighbors(meant)
   before = neighbors.map(hit => {
@@ -90,8 +89,8 @@ fn add_neighbor(meant: Keystroke, rest: [u8], layout: Layout) -> List<Outcome> {
   }
 
   prove every outcome in before { stands_out(intended, outcome.typed, rest, :extra_key) }
-  prove every outcome in before { stays_adjacent(:extra_key, intended, outcome.typed, layout) }
-  prove every outcome in after { stays_adjacent(:extra_key, intended, outcome.typed, layout) }
+  prove every outcome in before { is_as_labeled(:extra_key, intended, outcome.typed, layout) }
+  prove every outcome in after { is_as_labeled(:extra_key, intended, outcome.typed, layout) }
   before + after
 }
 
@@ -123,7 +122,7 @@ pub spec fn can_happen(kind: Kind, meant: [Keystroke], rest: [u8], layout: Layou
     :neighboring_key | :extra_key => any hit in layout.keystrokes { is_neighbor(first, hit) }
     :mirrored_key => any hit in layout.keystrokes { is_mirror(first, hit) }
     :swapped_hands => first.key.hand != meant[1].key.hand
-    :wrong_double => are_like_letters(first, meant[2])
+    :wrong_double => are_letters_in_one_case(first, meant[2])
       and (first.char == meant[1].char) != (meant[1].char == meant[2].char)
     :late_shift => first.is_shifted
       and not meant[1].is_shifted
@@ -142,25 +141,60 @@ pub spec fn stands_out(intended: [u8], typed: [u8], rest: [u8], kind: Kind) -> B
   typed.is_empty() and is_one_char and not intended.is_prefix_of(rest)
 }
 
-// A slip that blames a neighboring key types what such a key would.
-pub spec fn stays_adjacent(kind: Kind, intended: [u8], typed: [u8], layout: Layout) -> Bool {
-  if kind is not (:neighboring_key | :extra_key) { return true }
-
-  any meant in layout.keystrokes {
-    any hit in layout.keystrokes {
-      stray = bytes_of(hit.char)
-      is_neighbor(meant, hit)
-        and intended == bytes_of(meant.char)
-        and if kind is :extra_key {
-          typed == stray + intended or typed == intended + stray
-        } else {
-          typed == stray
+// What was typed is what a slip of this kind types, by keys that the layout has.
+pub spec fn is_as_labeled(kind: Kind, intended: [u8], typed: [u8], layout: Layout) -> Bool {
+  opaque
+  strokes = layout.keystrokes
+  any first in strokes {
+    a = bytes_of(first.char)
+    match kind {
+      :neighboring_key => intended == a
+        and any hit in strokes { is_neighbor(first, hit) and typed == bytes_of(hit.char) }
+      :mirrored_key => intended == a
+        and any hit in strokes { is_mirror(first, hit) and typed == bytes_of(hit.char) }
+      :swapped_hands => any second in strokes {
+        b = bytes_of(second.char)
+        first.key.hand != second.key.hand and intended == a + b and typed == b + a
+      }
+      :wrong_double => any last in strokes {
+        b = bytes_of(last.char)
+        first.char != last.char
+          and are_letters_in_one_case(first, last)
+          and (intended == a + a + b and typed == a + b + b
+            or intended == a + b + b and typed == a + a + b)
+      }
+      :late_shift => first.is_shifted and any second in strokes {
+        not second.is_shifted and intended == a + bytes_of(second.char) and any hit in strokes {
+          differ_by_shift(second, hit) and typed == a + bytes_of(hit.char)
         }
+      }
+      :missed_shift => intended == a
+        and first.is_shifted
+        and any hit in strokes { differ_by_shift(first, hit) and typed == bytes_of(hit.char) }
+      :dropped_key => intended == a and typed.is_empty()
+      :repeated_key => intended == a and typed == a + a
+      :extra_key => intended == a and any hit in strokes {
+        stray = bytes_of(hit.char)
+        is_neighbor(first, hit) and (typed == stray + a or typed == a + stray)
+      }
     }
   }
+}
+
+spec fn are_letters_in_one_case(a: Keystroke, b: Keystroke) -> Bool {
+  [a, b].all(stroke => unicode.is_letter(stroke.char) and stroke.is_shifted == a.is_shifted)
 }
 
 pub spec fn spelling(strokes: [Keystroke]) -> [u8] {
   last = strokes.last() else return []
   spelling(strokes[..strokes.size - 1]) + bytes_of(last.char)
+}
+
+// No slip involves more than three keystrokes, and this saves each proof from unfolding those.
+pub proof fn short_spellings(strokes: [Keystroke]) {
+  claim if strokes is [a] { spelling(strokes) == bytes_of(a.char) }
+  claim if strokes is [a, b] { spelling(strokes) == bytes_of(a.char) + bytes_of(b.char) }
+  claim if strokes is [a, b, c] {
+    spelling(strokes) == bytes_of(a.char) + bytes_of(b.char) + bytes_of(c.char)
+  }
 }

@@ -10,7 +10,7 @@ import ./mix
 import ./planner { Job, is_eligible }
 import ./presses { is_clear_of, open_presses }
 import ./record { Planned, among, explains, other_than, with_slips }
-import ./rules { reach, stands_out, stays_adjacent }
+import ./rules { reach, stands_out, is_as_labeled }
 
 pub type Hand = keyboard.Hand
 pub type Key = keyboard.Key
@@ -71,7 +71,7 @@ pub fn mistype(
         and not slip.intended.is_empty()
         and mix.weight(slip.kind) > 0
         and is_clear_of(slip.span, protected)
-        and stays_adjacent(slip.kind, slip.intended, slip.typed, layout)
+        and is_as_labeled(slip.kind, slip.intended, slip.typed, layout)
     }
   }
 
