@@ -1,5 +1,7 @@
 // Turns a text into the key presses that may go wrong.
 
+part proofs/presses
+
 import unicode
 
 import ./keyboard { Keystroke, Layout }
@@ -12,8 +14,14 @@ pub data Press { stroke: Keystroke, span: Span }
 pub fn open_presses(text: Str, layout: Layout, protected: [Span]) -> List<Press> {
   claim are_presses_of(result, text, layout)
   claim every press in result { is_clear_of(press.span, protected) }
+  claim every press: Press { result.has(press) == is_open(press, text, layout, protected) }
 
   is_closed = mark_bytes(text.size, protected + broken_clusters(text, layout))
+  spec broken = broken_from(0, text, layout)
+  prove every byte, is_marked in is_closed {
+    is_marked == (is_in_any(byte, protected) or is_in_any(byte, broken))
+  }
+
   var presses = List<Press>(), end: Size = 0
   for char in text.chars {
     invariant _rest.bytes == text.bytes[end..] and are_presses_of(presses, text, layout)
@@ -21,7 +29,21 @@ pub fn open_presses(text: Str, layout: Layout, protected: [Span]) -> List<Press>
       press.span.end <= end and is_clear_of(press.span, protected)
     }
 
+    invariant every press: Press {
+      presses.has(press) == (press.span.start < end and is_open(press, text, layout, protected))
+    }
+
     span = Span { start: end, end: end + char.utf8_size() }
+    prove text.bytes[span.start..span.end] == bytes_of(char)
+    prove every press: Press {
+      if is_press_of(press, text, layout) and span.start <= press.span.start < span.end {
+        press.span == span and press.stroke.char == char
+      }
+    } by {
+      reads_one_way(text, span, char, press.span, press.stroke.char)
+    }
+
+    proof marks_in_span(is_closed, span, protected, broken)
     end = span.end
     stroke = layout.keystroke(char) else continue
     if not is_closed[span.start..span.end].has(true) { presses.push(Press { stroke, span }) }
@@ -33,8 +55,17 @@ pub fn open_presses(text: Str, layout: Layout, protected: [Span]) -> List<Press>
 // Finds what a person sees as one character, but the layout can only type part of, such as a letter
 // with a combining accent. A slip in that part would leave the accent on some other letter.
 fn broken_clusters(text: Str, layout: Layout) -> List<Span> {
+  claim result == broken_from(0, text, layout)
+
+  // Unlike the iterator `unicode.graphemes`, `first_graphemes` tells a proof what it returns.
   var spans = List<Span>(), start: Size = 0
-  for cluster in unicode.graphemes(text) {
+  while start < text.size {
+    invariant text.is_boundary(start)
+    invariant spans + broken_from(start, text, layout) == broken_from(0, text, layout)
+    decreases text.size - start
+
+    cluster = unicode.first_graphemes(text[start..], 1)
+    prove cluster.bytes == text.bytes[start..start + cluster.size]
     end = start + cluster.size
     if cluster.char_count() > 1 and cluster.chars.any(char => layout.keystroke(char) is none) {
       spans.push(Span { start, end })
@@ -69,6 +100,32 @@ fn mark_bytes(size: Size, spans: [Span]) -> List<Bool> {
   marks
 }
 
+// A key types this part of the text, which isn't protected, or part of something larger that the
+// layout can't type.
+pub spec fn is_open(press: Press, text: Str, layout: Layout, protected: [Span]) -> Bool {
+  is_press_of(press, text, layout)
+    and is_clear_of(press.span, protected)
+    and is_clear_of(press.span, broken_from(0, text, layout))
+}
+
+// The graphemes from `start` on that have several characters, of which one has no key.
+spec fn broken_from(start: Int, text: Str, layout: Layout) -> [Span] {
+  decreases text.size - start
+
+  if not text.is_boundary(start) or start == text.size { return [] }
+  end = start + unicode.first_grapheme_size(text[start..])
+  cluster = text[start..end]
+  later = broken_from(end, text, layout)
+  if cluster.char_count() <= 1 or can_type(layout, cluster) { return later }
+  [Span { start, end }] + later
+}
+
+pub spec fn can_type(layout: Layout, text: Str) -> Bool {
+  every char in text.chars {
+    any stroke in layout.keystrokes { stroke.char == char }
+  }
+}
+
 // The presses are in order, and each is a keystroke of the layout that types its part of the text.
 pub spec fn are_presses_of(presses: [Press], text: Str, layout: Layout) -> Bool {
   (every press in presses { is_press_of(press, text, layout) }) and every j in 0..presses.size {
@@ -92,10 +149,3 @@ pub spec fn is_in_any(byte: Int, spans: [Span]) -> Bool {
 }
 
 pub spec fn bytes_of(char: Char) -> [u8] { "{char}".bytes }
-
-// In UTF-8, the first byte says how long a character is, so no character's bytes begin another's.
-pub proof fn no_char_begins_another(a: Char, b: Char) {
-  about bytes_of(a), bytes_of(b)
-  claim a == b
-    or any i in 0..min(bytes_of(a).size, bytes_of(b).size) { bytes_of(a)[i] != bytes_of(b)[i] }
-}

@@ -30,6 +30,35 @@ test "a mark that has its own key is pressed like any other" {
   expect spans == [Span { start: 0, end: 3 }, Span { start: 3, end: 6 }]
 }
 
+// Between them, these make accents, flags, joined emoji, conjuncts and line ends.
+table Piece       | char: Str {
+  letter          | "e"
+  space           | " "
+  accent          | "\u{301}"
+  prefix          | "\u{600}"
+  flag_half       | "\u{1f1eb}"
+  emoji           | "\u{1f642}"
+  joiner          | "\u{200d}"
+  consonant       | "\u{915}"
+  virama          | "\u{94d}"
+  carriage_return | "\r"
+  line_feed       | "\n"
+}
+
+test "just the graphemes that can be typed whole have presses" (
+  pieces: List<Piece>,
+  keyed: Set<Piece>,
+) {
+  keys = keyed.map(piece => piece.char).join("")
+  blanks = " ".repeat(keyed.size)
+  layout = Layout.new([Row { indent: 0, left_hand_keys: 0, plain: keys, shifted: blanks }])
+  text = pieces.map(piece => piece.char).join("")
+  whole = unicode.graphemes(text)
+    .filter(cluster => cluster.chars.all(char => "{keys} ".contains("{char}")))
+  expect Text.from_chars(open_presses(text, layout, []).map(press => press.stroke.char))
+    == whole.join("")
+}
+
 test "protected spans may be nested, overlapping, empty or out of order" {
   expect open_chars("abcdefghij", [(8, 10), (1, 5), (2, 3), (4, 6), (7, 7)]) == "agh"
 }

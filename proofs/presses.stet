@@ -1,0 +1,39 @@
+// Why reading a text a character at a time finds every press.
+
+part of presses
+
+// In UTF-8, the first byte says how long a character is, so no character's bytes begin another's.
+pub proof fn no_char_begins_another(a: Char, b: Char) {
+  about bytes_of(a), bytes_of(b)
+  claim a == b
+    or any i in 0..min(bytes_of(a).size, bytes_of(b).size) { bytes_of(a)[i] != bytes_of(b)[i] }
+}
+
+// Nor do one character's bytes appear partway through another's.
+proof fn reads_one_way(text: Str, span: Span, char: Char, other_span: Span, other: Char) {
+  require span.start <= other_span.start < span.end <= text.size
+  require other_span.start < other_span.end <= text.size
+  require text.bytes[span.start..span.end] == bytes_of(char)
+  require text.bytes[other_span.start..other_span.end] == bytes_of(other)
+  claim other_span == span and other == char
+
+  prove every i in 1..bytes_of(char).size { is_continuation_byte(bytes_of(char), i) }
+  prove not is_continuation_byte(bytes_of(other), 0)
+  prove other_span.start == span.start
+
+  no_char_begins_another(char, other)
+}
+
+proof fn marks_in_span(marks: [Bool], span: Span, some_spans: [Span], others: [Span]) {
+  require span.start <= span.end <= marks.size
+  require every byte, is_marked in marks {
+    is_marked == (is_in_any(byte, some_spans) or is_in_any(byte, others))
+  }
+
+  claim marks[span.start..span.end].has(true)
+    == not (is_clear_of(span, some_spans) and is_clear_of(span, others))
+
+  prove every byte in span.start..span.end {
+    marks[span.start..span.end][byte - span.start] == marks[byte]
+  }
+}
