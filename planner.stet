@@ -4,7 +4,7 @@ import random { Rng }
 
 import ./keyboard { Layout }
 import ./mix { Mix }
-import ./presses { Press, are_presses_of, is_clear_of }
+import ./presses { Press, are_presses_of, is_clear_of, is_open, spares_broken_clusters }
 import ./record { Kind, Planned, Span }
 import ./rules { can_happen, reach, stands_out, is_as_labeled }
 
@@ -163,7 +163,7 @@ spec fn comes_before(a: Planned, b: Planned) -> Bool { reach(a.kind, a.span) <= 
 
 pub spec fn is_ready(job: Job) -> Bool {
   are_presses_of(job.presses, job.text, job.layout)
-    and every press in job.presses { is_clear_of(press.span, job.protected) }
+    and every press in job.presses { is_open(press, job.text, job.layout, job.protected) }
 }
 
 // The rules that each slip has to meet by itself.
@@ -175,6 +175,7 @@ pub spec fn is_sound(job: Job, slip: Planned) -> Bool {
     and stands_out(intended, slip.typed, job.text.bytes[slip.span.end..], slip.kind)
     and job.mix.weight(slip.kind) > 0
     and is_clear_of(slip.span, job.protected)
+    and spares_broken_clusters(slip.span, job.text, job.layout)
     and is_as_labeled(slip.kind, intended, slip.typed, job.layout)
 }
 

@@ -13,7 +13,6 @@ pub data Press { stroke: Keystroke, span: Span }
 // Returns a press for each character that one keystroke types and no span protects, in order.
 pub fn open_presses(text: Str, layout: Layout, protected: [Span]) -> List<Press> {
   claim are_presses_of(result, text, layout)
-  claim every press in result { is_clear_of(press.span, protected) }
   claim every press: Press { result.has(press) == is_open(press, text, layout, protected) }
 
   is_closed = mark_bytes(text.size, protected + broken_clusters(text, layout))
@@ -105,7 +104,11 @@ fn mark_bytes(size: Size, spans: [Span]) -> List<Bool> {
 pub spec fn is_open(press: Press, text: Str, layout: Layout, protected: [Span]) -> Bool {
   is_press_of(press, text, layout)
     and is_clear_of(press.span, protected)
-    and is_clear_of(press.span, broken_from(0, text, layout))
+    and spares_broken_clusters(press.span, text, layout)
+}
+
+pub spec fn spares_broken_clusters(span: Span, text: Str, layout: Layout) -> Bool {
+  is_clear_of(span, broken_from(0, text, layout))
 }
 
 // The graphemes from `start` on that have several characters, of which one has no key.

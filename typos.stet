@@ -4,12 +4,13 @@
 
 pub module
 
+import ./eligibility { may_follow, no_place_remains }
 import ./keyboard
 import ./layouts
 import ./mix
-import ./planner { Job, is_eligible }
-import ./presses { is_clear_of, open_presses }
-import ./record { Planned, among, explains, other_than, with_slips }
+import ./planner { Job }
+import ./presses { is_clear_of, open_presses, spares_broken_clusters }
+import ./record { among, explains, other_than, with_slips }
 import ./rules { reach, stands_out, is_as_labeled }
 
 pub type Hand = keyboard.Hand
@@ -71,21 +72,22 @@ pub fn mistype(
         and not slip.intended.is_empty()
         and mix.weight(slip.kind) > 0
         and is_clear_of(slip.span, protected)
+        and spares_broken_clusters(slip.span, text, layout)
         and is_as_labeled(slip.kind, slip.intended, slip.typed, layout)
     }
   }
 
   // The slips don't cancel each other.
   claim if succeeds { (result.text == text) == result.slips.is_empty() }
+  claim if succeeds {
+    every i in 1..result.slips.size {
+      may_follow(result.slips[i - 1].kind, result.slips[i - 1].span.end, result.slips[i].span.start)
+    }
+  }
 
   claim if succeeds { result.slips.size <= budget }
   claim if succeeds and result.slips.size < budget {
-    presses = open_presses(text, layout, protected)
-    job = Job { text, layout, protected, presses, mix }
-    made = result.slips.map(slip => Planned { kind: slip.kind, span: slip.span, typed: slip.typed })
-    every kind: Kind {
-      every place in 0..presses.size { not is_eligible(job, kind, place, made) }
-    }
+    no_place_remains(text, layout, protected, mix, result.slips)
   }
 
   if numbers.size < budget { fail :too_few_numbers }
@@ -97,7 +99,14 @@ pub fn mistype(
 
   presses = open_presses(text, layout, protected)
   job = Job { text, layout, protected, presses, mix }
-  mistyped = record.carry_out(text, planner.plan(job, numbers[..budget]))
+  plan = planner.plan(job, numbers[..budget])
+  mistyped = record.carry_out(text, plan)
+  prove if plan.size < budget {
+    no_place_remains(text, layout, protected, mix, mistyped.slips)
+  } by {
+    eligibility.no_place_is_missed(job, plan, mistyped.slips)
+  }
+
   proof first_slip_shows(mistyped.slips, text, mistyped.text)
   mistyped
 }

@@ -1,0 +1,67 @@
+// Why the planner, which only looks among the presses, misses no place in the text.
+
+part of eligibility
+
+pub proof fn no_place_is_missed(job: Job, plan: [Planned], made: [Slip]) {
+  require has_every_press(job)
+  require made.size == plan.size and every i, slip in made { follows(slip, plan[i]) }
+  require every kind: Kind {
+    every place in 0..job.presses.size { not is_eligible(job, kind, place, plan) }
+  }
+
+  claim no_place_remains(job.text, job.layout, job.protected, job.mix, made)
+
+  prove every kind: Kind {
+    every run: List<Press> {
+      if job.mix.weight(kind) > 0 and is_place_for(kind, run, job.text, job.layout, job.protected) {
+        not fits_among(made, kind, run)
+      }
+    }
+  } by {
+    place_is_taken(job, plan, made, kind, run)
+  }
+}
+
+proof fn place_is_taken(job: Job, plan: [Planned], made: [Slip], kind: Kind, run: [Press]) {
+  require has_every_press(job)
+  require made.size == plan.size and every i, slip in made { follows(slip, plan[i]) }
+  require every place in 0..job.presses.size { not is_eligible(job, kind, place, plan) }
+  require job.mix.weight(kind) > 0 and is_place_for(kind, run, job.text, job.layout, job.protected)
+  claim not fits_among(made, kind, run)
+
+  prove every press in run { job.presses.has(press) }
+
+  if job.presses.find(run[0]) is some(place) {
+    run_is_a_slice(job, run, place, run.size)
+    prove job.presses[place..place + kind.keystrokes] == run
+    prove not is_eligible(job, kind, place, plan)
+    prove every i, planned in plan { follows(made[i], planned) }
+  }
+}
+
+// Presses that meet in the text are next to each other in the list, since none is empty.
+proof fn run_is_a_slice(job: Job, run: [Press], place: Int, count: Int) {
+  require are_presses_of(job.presses, job.text, job.layout)
+  require every press in run { job.presses.has(press) }
+  require every i in 1..run.size { run[i - 1].span.end == run[i].span.start }
+  require 1 <= count <= run.size and job.presses.get(place) == run[0]
+  decreases count
+  claim place + count <= job.presses.size
+    and every i in 0..count { job.presses[place + i] == run[i] }
+
+  if count > 1 {
+    run_is_a_slice(job, run, place, count - 1)
+    if job.presses.find(run[count - 1]) is some(at) {
+      prove job.presses[place + count - 2] == run[count - 2]
+      prove at > place + count - 2
+      prove job.presses[place + count - 1].span.start < job.presses[place + count - 1].span.end
+      prove at == place + count - 1
+    }
+  }
+}
+
+spec fn has_every_press(job: Job) -> Bool {
+  are_presses_of(job.presses, job.text, job.layout) and every press: Press {
+    if is_open(press, job.text, job.layout, job.protected) { job.presses.has(press) }
+  }
+}
