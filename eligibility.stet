@@ -6,7 +6,7 @@ part proofs/eligibility
 import ./keyboard { Layout }
 import ./mix { Mix }
 import ./planner { Job, is_eligible }
-import ./presses { Press, are_presses_of, is_open }
+import ./presses { Press, are_presses_of, is_open, is_plain }
 import ./record { Kind, Planned, Slip, Span, follows }
 import ./rules { can_happen }
 

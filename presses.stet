@@ -123,9 +123,16 @@ spec fn broken_from(start: Int, text: Str, layout: Layout) -> [Span] {
   [Span { start, end }] + later
 }
 
-pub spec fn can_type(layout: Layout, text: Str) -> Bool {
+spec fn can_type(layout: Layout, text: Str) -> Bool {
   every char in text.chars {
     any stroke in layout.keystrokes { stroke.char == char }
+  }
+}
+
+// It's printable ASCII, and the layout has a key for all of it.
+pub spec fn is_plain(text: Str, layout: Layout) -> Bool {
+  every byte in text.bytes {
+    ' ' <= byte <= '~' and any stroke in layout.keystrokes { stroke.char == Char(byte) }
   }
 }
 

@@ -9,7 +9,7 @@ import ./keyboard
 import ./layouts
 import ./mix
 import ./planner { Job }
-import ./presses { is_clear_of, open_presses, spares_broken_clusters }
+import ./presses { is_clear_of, is_plain, open_presses, spares_broken_clusters }
 import ./record { among, explains, other_than, with_slips }
 import ./rules { reach, stands_out, is_as_labeled }
 
@@ -210,6 +210,23 @@ pub proof fn undoing_restores_the_original(
   if mistype(text, layout, budget, numbers, protected, mix) returns mistyped {
     record.all_can_be_undone(mistyped.slips, text, mistyped.text)
   }
+}
+
+// Asking for mistakes never gives plain text back clean, so long as keys may be dropped. This
+// doesn't go by what's called eligible, so it would show if that were too narrow to mean anything.
+pub proof fn plain_text_is_always_mistyped(
+  text: Str,
+  layout: Layout,
+  budget: Size,
+  numbers: [u64],
+  mix: Mix,
+) {
+  require not text.is_empty() and is_plain(text, layout) and budget > 0 and mix.dropped_key > 0
+  claim if mistype(text, layout, budget, numbers, [], mix) returns mistyped {
+    mistyped.text != text
+  }
+
+  eligibility.last_key_can_be_dropped(text, layout, mix)
 }
 
 // Whichever slips are picked, undoing them succeeds, and gives the original with just the others.

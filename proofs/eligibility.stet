@@ -60,6 +60,21 @@ proof fn run_is_a_slice(job: Job, run: [Press], place: Int, count: Int) {
   }
 }
 
+pub proof fn last_key_can_be_dropped(text: Str, layout: Layout, mix: Mix) {
+  require not text.is_empty() and is_plain(text, layout) and mix.dropped_key > 0
+  claim not no_place_remains(text, layout, [], mix, [])
+
+  presses.plain_text_is_unbroken(0, text, layout)
+  last = text.bytes[text.size - 1]
+  if layout.keystrokes.first_where(stroke => stroke.char == Char(last)) is some(stroke) {
+    press = Press { stroke, span: Span { start: text.size - 1, end: text.size } }
+    prove presses.bytes_of(stroke.char) == [last]
+    prove is_open(press, text, layout, [])
+    prove is_place_for(:dropped_key, [press], text, layout, [])
+      and fits_among([], :dropped_key, [press])
+  }
+}
+
 spec fn has_every_press(job: Job) -> Bool {
   are_presses_of(job.presses, job.text, job.layout) and every press: Press {
     if is_open(press, job.text, job.layout, job.protected) { job.presses.has(press) }

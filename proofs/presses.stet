@@ -37,3 +37,15 @@ proof fn marks_in_span(marks: [Bool], span: Span, some_spans: [Span], others: [S
     marks[span.start..span.end][byte - span.start] == marks[byte]
   }
 }
+
+pub proof fn plain_text_is_unbroken(start: Size, text: Str, layout: Layout) {
+  require is_plain(text, layout) and start <= text.size
+  decreases text.size - start
+  claim broken_from(start, text, layout).is_empty()
+
+  if start < text.size {
+    prove unicode.is_ascii_boundary(text[start..], 1)
+    prove unicode.first_grapheme_size(text[start..]) == 1
+    plain_text_is_unbroken(start + 1, text, layout)
+  }
+}
