@@ -55,6 +55,7 @@ pub fn plan(job: Job, numbers: [u64]) -> List<Planned> {
 // Picks a kind by its weight, from those that have an eligible place, and then one of its places.
 fn draw(job: Job, chosen: Chosen, edit untried: List<List<Size>>, edit rng: Rng) -> Planned? {
   proved require is_ready(job) and has_every_place(untried, job, chosen.slips)
+  proved require chosen.is_taken.size == job.text.size + 1
   claim if result is some(slip) {
     is_sound(job, slip)
       and has_room(slip.kind, slip.span, chosen.slips)
@@ -66,10 +67,10 @@ fn draw(job: Job, chosen: Chosen, edit untried: List<List<Size>>, edit rng: Rng)
   var kinds = Kind.all.filter(kind => not untried[Int(kind)].is_empty())
   while not kinds.is_empty() {
     invariant has_every_place(untried, job, chosen.slips)
+    invariant every kind in kinds { job.mix.weight(kind) > 0 }
     invariant every kind: Kind { kinds.has(kind) or untried[Int(kind)].is_empty() }
 
-    weights = kinds.map(kind => F64(job.mix.weight(kind)))
-    kind = kinds.remove(rng.weighted(weights) else panic("a kind with no weight has no places"))
+    kind = kinds.remove(pick(kinds.map(kind => Int(job.mix.weight(kind))), edit rng))
     while not untried[Int(kind)].is_empty() {
       invariant every other: Kind {
         other == kind or kinds.has(other) or untried[Int(other)].is_empty()
@@ -86,6 +87,7 @@ fn draw(job: Job, chosen: Chosen, edit untried: List<List<Size>>, edit rng: Rng)
 
 fn slip_at(job: Job, chosen: Chosen, kind: Kind, place: Size, edit rng: Rng) -> Planned? {
   proved require is_ready(job) and job.mix.weight(kind) > 0
+  proved require chosen.is_taken.size == job.text.size + 1
   claim (result is not none) == is_eligible(job, kind, place, chosen.slips)
   claim if result is some(slip) {
     slip.kind == kind and slip.span == span_at(job, kind, place) and is_sound(job, slip)
@@ -98,6 +100,8 @@ fn slip_at(job: Job, chosen: Chosen, kind: Kind, place: Size, edit rng: Rng) -> 
   }
 
   span = Span { start: run[0].span.start, end: run[run.size - 1].span.end }
+  proof presses.presses_are_whole(run[0], job.text, job.layout)
+  proof presses.presses_are_whole(run[run.size - 1], job.text, job.layout)
   if not chosen.has_room(kind, span) { return none }
 
   meant = run.map(press => press.stroke)
@@ -108,13 +112,27 @@ fn slip_at(job: Job, chosen: Chosen, kind: Kind, place: Size, edit rng: Rng) -> 
 
   outcomes = rules.outcomes(kind, meant, job.text.bytes[span.end..], job.layout)
   if outcomes.is_empty() { return none }
-  weights = outcomes.map(outcome => F64(outcome.weight))
-  pick = rng.weighted(weights) else panic("every outcome has some weight")
-  Planned { kind, span, typed: outcomes[pick].typed }
+  at = pick(outcomes.map(outcome => outcome.weight), edit rng)
+  Planned { kind, span, typed: outcomes[at].typed }
+}
+
+// Returns a position in `weights`, each as likely as its share of their total. `Rng.weighted` picks
+// the same one, but doesn't claim that it always picks something.
+fn pick(weights: [Int], edit rng: Rng) -> Size {
+  proved require not weights.is_empty() and every weight in weights { weight > 0 }
+  claim result < weights.size
+
+  var left = rng.float() * weights.sum(weight => F64(weight))
+  for at, weight in weights[..weights.size - 1] {
+    left -= F64(weight)
+    if left < 0.0 { return at }
+  }
+
+  weights.size - 1
 }
 
 fn Chosen.has_room(self, kind: Kind, span: Span) -> Bool {
-  require span.start < span.end
+  proved require span.start < span.end < @is_taken.size
   claim result == has_room(kind, span, @slips)
 
   // If two slips clash, they do so where the later one starts.
@@ -171,7 +189,9 @@ pub spec fn is_sound(job: Job, slip: Planned) -> Bool {
   if not (slip.span.start < slip.span.end <= job.text.size) { return false }
 
   intended = job.text.bytes[slip.span.start..slip.span.end]
-  slip.typed.bytes != intended
+  job.text.is_boundary(slip.span.start)
+    and job.text.is_boundary(slip.span.end)
+    and slip.typed.bytes != intended
     and stands_out(intended, slip.typed, job.text.bytes[slip.span.end..], slip.kind)
     and job.mix.weight(slip.kind) > 0
     and is_clear_of(slip.span, job.protected)

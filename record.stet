@@ -53,7 +53,12 @@ Mismatch is Shown {
 
 // Types the text with the planned slips in it.
 pub fn carry_out(text: Str, plan: [Planned]) -> Mistyped {
-  require plan.all(slip => text.slice(slip.span.start, slip.span.end) is not none)
+  proved require every slip in plan {
+    slip.span.start <= slip.span.end
+      and text.is_boundary(slip.span.start)
+      and text.is_boundary(slip.span.end)
+  }
+
   proved require every i in 1..plan.size { plan[i - 1].span.end <= plan[i].span.start }
   claim explains(result.slips, text, result.text)
   claim result.slips.size == plan.size

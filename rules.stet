@@ -18,6 +18,7 @@ pub fn outcomes(kind: Kind, meant: [Keystroke], rest: [u8], layout: Layout) -> L
   require meant.size == kind.keystrokes
   proved require every stroke in meant { layout.keystrokes.has(stroke) }
   claim result.is_empty() == not can_happen(kind, meant, rest, layout)
+  claim every outcome in result { outcome.weight > 0 }
   claim every outcome in result { stands_out(spelling(meant), outcome.typed, rest, kind) } by {
     cases kind
   }
@@ -68,6 +69,7 @@ fn comes_next(stroke: Keystroke, rest: [u8]) -> Bool { rest.starts_with("{stroke
 fn add_neighbor(meant: Keystroke, rest: [u8], layout: Layout) -> List<Outcome> {
   proved require layout.keystrokes.has(meant)
   claim result.is_empty() == every hit in layout.keystrokes { not is_neighbor(meant, hit) }
+  claim every outcome in result { outcome.weight > 0 }
   spec intended = bytes_of(meant.char)
   claim every outcome in result { stands_out(intended, outcome.typed, rest, :extra_key) }
   claim every outcome in result { is_as_labeled(:extra_key, intended, outcome.typed, layout) }

@@ -4,6 +4,8 @@
 
 pub module
 
+must only panic explicitly
+
 import ./eligibility { may_follow, no_place_remains }
 import ./keyboard
 import ./layouts
@@ -62,6 +64,7 @@ pub fn mistype(
   mix: Mix = Mix {},
 ) -> Mistyped fails RequestError {
   claim terminates
+  claim never panics
   claim succeeds == (numbers.size >= budget and every span in protected { is_part_of(span, text) })
 
   // The record is exact, and its slips don't overlap.
@@ -193,7 +196,12 @@ pub proof fn protected_words_are_untouched(
 
 // Puts right the given slips of a mistyped text: all of them, or any that you pick, in their order.
 // It fails if the text doesn't have what a slip says was typed.
-pub fn undo(typed: Str, slips: [Slip]) -> Text fails Mismatch { record.undo(typed, slips) }
+pub fn undo(typed: Str, slips: [Slip]) -> Text fails Mismatch {
+  claim terminates
+  claim never panics
+
+  record.undo(typed, slips)
+}
 
 pub proof fn undoing_restores_the_original(
   text: Str,

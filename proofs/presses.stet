@@ -49,3 +49,11 @@ pub proof fn plain_text_is_unbroken(start: Size, text: Str, layout: Layout) {
     plain_text_is_unbroken(start + 1, text, layout)
   }
 }
+
+// A press that reads as a character can't begin or end inside one.
+pub proof fn presses_are_whole(press: Press, text: Str, layout: Layout) {
+  require is_press_of(press, text, layout)
+  claim text.is_boundary(press.span.start) and text.is_boundary(press.span.end)
+
+  utf8_match(text, bytes_of(press.stroke.char), press.span.start)
+}
