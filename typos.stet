@@ -65,7 +65,7 @@ pub fn mistype(
 ) -> Mistyped fails RequestError {
   claim terminates
   claim never panics
-  claim succeeds == (numbers.size >= budget and every span in protected { is_part_of(span, text) })
+  claim succeeds == (numbers.size >= budget and every span in protected { is_whole(span, text) })
 
   // The record is exact, and its slips don't overlap.
   claim if succeeds { explains(result.slips, text, result.text) }
@@ -97,7 +97,7 @@ pub fn mistype(
 
   // A span that doesn't fit was measured some other way, and so misses what it's meant to protect.
   for span in protected {
-    if not is_part_of(span, text) { fail :bad_span(span) }
+    if text.slice(span.start, span.end) is none { fail :bad_span(span) }
   }
 
   presses = open_presses(text, layout, protected)
@@ -126,7 +126,10 @@ proof fn first_slip_shows(slips: [Slip], original: Str, typed: Str) {
   claim (typed == original) == slips.is_empty()
 }
 
-fn is_part_of(span: Span, text: Str) -> Bool { text.slice(span.start, span.end) is not none }
+// The span is inside the text, and cuts no character in two.
+spec fn is_whole(span: Span, text: Str) -> Bool {
+  span.start <= span.end and text.is_boundary(span.start) and text.is_boundary(span.end)
+}
 
 // Returns every place where `part` appears in `text`, for `mistype` to protect. They may overlap.
 pub fn occurrences(text: Str, part: Str) -> List<Span> {
@@ -171,7 +174,7 @@ pub fn occurrences(text: Str, part: Str) -> List<Span> {
 
 // The span holds just `part`, and is whole characters, so `mistype` accepts it.
 spec fn is_occurrence(span: Span, text: Str, part: Str) -> Bool {
-  not part.is_empty() and text.slice(span.start, span.end) == part
+  not part.is_empty() and is_whole(span, text) and text.bytes[span.start..span.end] == part.bytes
 }
 
 // No slip includes a byte of a word that's protected by its `occurrences`, wherever it appears.

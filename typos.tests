@@ -30,6 +30,13 @@ test "a span has to be whole characters of the text" {
   expect mistype("né", qwerty, 1, [7], [span]) fails :bad_span(_)
 }
 
+test "each refusal says what's wrong" {
+  bad_span = RequestError.bad_span(Span { start: 0, end: 2 })
+  expect "{bad_span}" == "bytes 0..2 aren't whole characters of the text"
+  expect "{RequestError.too_few_numbers}" == "each slip in the budget needs a random number"
+  expect "{Mismatch { index: 3 }}" == "slip 3 doesn't match the text"
+}
+
 test "a larger budget keeps the slips of a smaller one" (random: [u64; 5]) {
   text = "Look at the committee's address"
   budget = each(0..5)
