@@ -20,6 +20,16 @@ test "the likeliest neighbors are letters in the same row, and the least likely 
   expect ranked.map(outcome => outcome.typed) == ["w", "r", "d", "s", "3", "4"]
 }
 
+test "a neighbor's weight is its edge, doubled in the same row, and times 8 for the same sort" {
+  expect typed_for(:neighboring_key, "p") == ["0", "-", "o", "[", "l", ";"]
+  weights = outcomes_for(:neighboring_key, "p").map(outcome => outcome.weight)
+  expect weights == [50, 50, 100 * 2 * 8, 100 * 2, 25 * 8, 75]
+  expect outcomes_for(:extra_key, "p").map(outcome => outcome.weight) == weights + weights
+
+  expect typed_for(:neighboring_key, "1") == ["`", "2", "q"]
+  expect outcomes_for(:neighboring_key, "1").map(outcome => outcome.weight) == [1600, 1600, 50]
+}
+
 test "a mirrored key is the same finger's on the other hand" {
   (meant, hit) = each(("k", "d"), ("f", "j"), ("E", "I"), ("b", "n"), ("a", ";"), ("5", "6"))
   expect typed_for(:mirrored_key, meant) == [hit]

@@ -46,6 +46,24 @@ test "a larger budget keeps the slips of a smaller one" (random: [u64; 5]) {
   }
 }
 
+test "numbers beyond the budget are ignored" (text: Text, used: List<u64>, spare: List<u64>) {
+  original = text + "Look at it"
+  expect mistype(original, qwerty, used.size, used + spare)
+    == mistype(original, qwerty, used.size, used)
+}
+
+test "a larger budget keeps the slips of a smaller one, whatever the request" (
+  text: Text,
+  random: List<u64>,
+  mix: Mix,
+) {
+  original = text + "Look at it"
+  more = mistype(original, qwerty, random.size, random, mix: mix).slips
+  for slip in mistype(original, qwerty, random.size / 2, random, mix: mix).slips {
+    expect more.any(other => other == Slip { ..slip, typed_start: other.typed_start })
+  }
+}
+
 test "consecutive numbers spread slips evenly over the text" {
   var hits = [0; 10]
   for number in numbers(2000) {
@@ -75,6 +93,21 @@ test "kinds are made in proportion to their weights, however few places each has
   })
 
   expect 440 <= doubles <= 560
+}
+
+test "the default weights are the ones in README.md" {
+  expect Kind.all.map(kind => Mix {}.weight(kind)) == [30, 3, 16, 6, 6, 4, 18, 7, 10]
+}
+
+// Half of "e" touches each digit, a quarter touches "s" and the rest "d". See NOTES.md for the
+// odds.
+test "neighbors are hit in proportion to their edges, their rows and their sorts" {
+  odds = [("w", 1600), ("r", 1600), ("d", 600), ("s", 200), ("3", 50), ("4", 50)]
+  strays = Mix.only([:neighboring_key])
+  hits = numbers(4100).map(number => mistype("e", qwerty, 1, [number], mix: strays).text)
+  for (char, expected) in odds {
+    expect (hits.count(hit => hit == char) - expected).abs() <= 3 * expected.isqrt()
+  }
 }
 
 test "the character after a dropped one is typed correctly" {
