@@ -74,7 +74,6 @@ pub fn Layout.new(rows: [Row]) -> Layout fails LayoutError {
   var layout = Layout { keystrokes: [Keystroke { char: ' ', key: space_bar, is_shifted: false }] }
 
   for number, row in rows {
-    invariant every done in rows[..number] { is_well_formed(done) }
     invariant is_built_up_to(layout.keystrokes, rows, number, 0)
 
     plain = row.plain.char_list()

@@ -107,7 +107,6 @@ fn slip_at(job: Job, chosen: Chosen, kind: Kind, place: Size, edit rng: Rng) -> 
   meant = run.map(press => press.stroke)
   prove rules.spelling(meant) == job.text.bytes[span.start..span.end] by {
     rules.short_spellings(meant)
-    cases run.size
   }
 
   outcomes = rules.outcomes(kind, meant, job.text.bytes[span.end..], job.layout)

@@ -24,16 +24,11 @@ pub fn open_presses(text: Str, layout: Layout, protected: [Span]) -> List<Press>
   var presses = List<Press>(), end: Size = 0
   for char in text.chars {
     invariant _rest.bytes == text.bytes[end..] and are_presses_of(presses, text, layout)
-    invariant every press in presses {
-      press.span.end <= end and is_clear_of(press.span, protected)
-    }
-
     invariant every press: Press {
       presses.has(press) == (press.span.start < end and is_open(press, text, layout, protected))
     }
 
     span = Span { start: end, end: end + char.utf8_size() }
-    prove text.bytes[span.start..span.end] == bytes_of(char)
     prove every press: Press {
       if is_press_of(press, text, layout) and span.start <= press.span.start < span.end {
         press.span == span and press.stroke.char == char
@@ -42,7 +37,6 @@ pub fn open_presses(text: Str, layout: Layout, protected: [Span]) -> List<Press>
       reads_one_way(text, span, char, press.span, press.stroke.char)
     }
 
-    proof marks_in_span(is_closed, span, protected, broken)
     end = span.end
     stroke = layout.keystroke(char) else continue
     if not is_closed[span.start..span.end].has(true) { presses.push(Press { stroke, span }) }

@@ -90,8 +90,7 @@ pub fn undo(typed: Str, slips: [Slip]) -> Text fails Mismatch {
 
   var output = "", done: Size = 0
   for index, slip in slips {
-    invariant done == typed_end_before(slips, index)
-    invariant can_be_undone(slips[..index], typed)
+    // The output is right as far as the end of the slip before.
     invariant output.bytes == put_right_so_far(typed, slips[..index])
 
     // A dropped key takes up no typed bytes, so only its span shows that it's been given twice.

@@ -86,11 +86,8 @@ fn add_neighbor(meant: Keystroke, rest: [u8], layout: Layout) -> List<Outcome> {
   // Each half is quick to prove by itself.
   prove every hit in neighbors {
     not (bytes_of(hit.char) + intended).is_prefix_of(intended + rest)
-  } by {
-    no_char_begins_another(hit.char, meant.char)
   }
 
-  prove every outcome in before { stands_out(intended, outcome.typed, rest, :extra_key) }
   prove every outcome in before { is_as_labeled(:extra_key, intended, outcome.typed, layout) }
   prove every outcome in after { is_as_labeled(:extra_key, intended, outcome.typed, layout) }
   before + after

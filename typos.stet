@@ -150,25 +150,23 @@ pub fn occurrences(text: Str, part: Str) -> List<Span> {
 
   var from: Size = 0
   while text.bytes[from..].find_bytes(part) is some(offset) {
-    invariant from <= text.size
     invariant every span in spans { is_occurrence(span, text, part) and span.start < from }
+
+    // Nothing before `from` has been missed.
     invariant every start in 0..from {
       if appears_at(text, part, start) {
         any span in spans { span.start == start }
       }
     }
 
-    invariant every i in 1..spans.size { spans[i - 1].start < spans[i].start }
     decreases text.size - from
 
     start = from + offset
-    prove every at in from..start { not appears_at(text.bytes[from..], part, at - from) }
     proof utf8_match(text, part, start)
     spans.push(Span { start, end: start + part.size })
     from = start + 1
   }
 
-  prove every at in from..text.size { not appears_at(text.bytes[from..], part, at - from) }
   spans
 }
 

@@ -29,14 +29,7 @@ proof fn place_is_taken(job: Job, plan: [Planned], made: [Slip], kind: Kind, run
   require job.mix.weight(kind) > 0 and is_place_for(kind, run, job.text, job.layout, job.protected)
   claim not fits_among(made, kind, run)
 
-  prove every press in run { job.presses.has(press) }
-
-  if job.presses.find(run[0]) is some(place) {
-    run_is_a_slice(job, run, place, run.size)
-    prove job.presses[place..place + kind.keystrokes] == run
-    prove not is_eligible(job, kind, place, plan)
-    prove every i, planned in plan { follows(made[i], planned) }
-  }
+  if job.presses.find(run[0]) is some(place) { run_is_a_slice(job, run, place, run.size) }
 }
 
 // Presses that meet in the text are next to each other in the list, since none is empty.
@@ -68,8 +61,6 @@ pub proof fn last_key_can_be_dropped(text: Str, layout: Layout, mix: Mix) {
   last = text.bytes[text.size - 1]
   if layout.keystrokes.first_where(stroke => stroke.char == Char(last)) is some(stroke) {
     press = Press { stroke, span: Span { start: text.size - 1, end: text.size } }
-    prove presses.bytes_of(stroke.char) == [last]
-    prove is_open(press, text, layout, [])
     prove is_place_for(:dropped_key, [press], text, layout, [])
       and fits_among([], :dropped_key, [press])
   }

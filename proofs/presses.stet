@@ -18,24 +18,6 @@ proof fn reads_one_way(text: Str, span: Span, char: Char, other_span: Span, othe
   claim other_span == span and other == char
 
   prove every i in 1..bytes_of(char).size { is_continuation_byte(bytes_of(char), i) }
-  prove not is_continuation_byte(bytes_of(other), 0)
-  prove other_span.start == span.start
-
-  no_char_begins_another(char, other)
-}
-
-proof fn marks_in_span(marks: [Bool], span: Span, some_spans: [Span], others: [Span]) {
-  require span.start <= span.end <= marks.size
-  require every byte, is_marked in marks {
-    is_marked == (is_in_any(byte, some_spans) or is_in_any(byte, others))
-  }
-
-  claim marks[span.start..span.end].has(true)
-    == not (is_clear_of(span, some_spans) and is_clear_of(span, others))
-
-  prove every byte in span.start..span.end {
-    marks[span.start..span.end][byte - span.start] == marks[byte]
-  }
 }
 
 pub proof fn plain_text_is_unbroken(start: Size, text: Str, layout: Layout) {
@@ -43,11 +25,7 @@ pub proof fn plain_text_is_unbroken(start: Size, text: Str, layout: Layout) {
   decreases text.size - start
   claim broken_from(start, text, layout).is_empty()
 
-  if start < text.size {
-    prove unicode.is_ascii_boundary(text[start..], 1)
-    prove unicode.first_grapheme_size(text[start..]) == 1
-    plain_text_is_unbroken(start + 1, text, layout)
-  }
+  if start < text.size { plain_text_is_unbroken(start + 1, text, layout) }
 }
 
 // A press that reads as a character can't begin or end inside one.

@@ -49,5 +49,4 @@ pub proof fn all_can_be_undone(slips: [Slip], original: Str, typed: Str) {
 
   any_can_be_undone(slips, original, typed, slips)
   filter_all(slips, slip => slips.has(slip))
-  filter_none(slips, slip => not slips.has(slip))
 }
