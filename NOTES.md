@@ -12,9 +12,13 @@
 4. What I protect is never touched.
 5. I get as many slips as I asked for, and fewer only if no eligible place remains.
 6. A neighboring-key slip uses a key that really touches the one I meant.
+7. Each slip's label says what really happened.
+8. Undoing some of the slips leaves just the others.
+9. A word that I protect is protected everywhere that it appears.
+10. No input makes a call panic or run forever.
 
 ## Other rules
-- Line breaks, tabs and anything that needs a dead key or AltGr pass through unchanged, and no slip reaches across them.
+- What the layout has no key for passes through unchanged, and no slip reaches across it. In the built-in layouts, that includes line breaks, tabs and anything that needs a dead key or AltGr.
 - A letter with a combining mark, or a digit inside an emoji, is left alone unless the layout has a key for every part of it. Text isn't normalized.
 - Protected spans may overlap and come in any order. An empty one protects nothing.
 - A slip may happen right beside a protected span, so the space before a protected word can be dropped.
@@ -23,4 +27,4 @@
 - An extra key that lands after the right one is never the character that comes next anyway. That would be a repeated key.
 - The numbers have to cover the whole budget, even if the text is too short to use them. Any beyond it are ignored.
 - A layout with two ways to type one character is refused. Blank out the one that isn't used.
-- `undo` checks that each slip's typed text is at its place, and refuses slips that are out of order or given twice. It can't tell if the rest of the text was edited.
+- `undo` checks that each slip's typed text is at its place, and refuses slips that are out of order or given twice. It can't tell if the rest of the text was edited, and a dropped key matches anywhere, since it typed nothing.

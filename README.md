@@ -33,7 +33,7 @@ demo/main.stet is another example, which `stet build demo/main.stet -o tmp/demo`
 | Call | What it does |
 |-|-|
 | `mistype(text, layout, budget, numbers, protected = [], mix = Mix {})` | Returns the mistyped `text` and its `slips`, from left to right. There are fewer than `budget` only if no eligible place remains. It fails if there are fewer numbers than `budget`, or a protected span isn't whole characters of the text. |
-| `undo(typed, slips)` | Puts right all of the slips, or any that you pick. It fails if they don't match the text. |
+| `undo(typed, slips)` | Puts right all of the slips, or any that you pick, in their order. It fails if they don't match the text. Always pass the text that `mistype` returned, and not one that's partly undone, since the other slips have moved in that. |
 | `occurrences(text, part)` | Returns the spans where `part` appears, for you to protect. |
 | `qwerty`, `dvorak`, `qwertz`, `azerty` | The US, US Dvorak, German and French layouts. |
 | `Layout.new(rows)` | Builds a layout of your own. |
@@ -73,20 +73,33 @@ keypad = typos.Layout.new([
 
 ## What's proved
 For every text, layout, budget, mix and list of numbers:
-- Undoing all of the recorded slips restores the original exactly.
-- Each slip is where it says in both texts, none overlap, and everything between them is unchanged.
+- Undoing all of the recorded slips restores the original exactly. Undoing any that you pick succeeds, and gives the original with just the other slips in it.
+- Each slip is where it says in both texts, none overlap, and everything between them is unchanged. No slip starts right after a dropped key.
 - Each slip changes the text, and together they never give the original back.
-- No slip includes a protected byte, or is of a kind whose weight is 0.
-- The stray key of a `neighboring_key` or `extra_key` slip shares an edge with the intended key, by the layout's positions.
-- There are never more slips than the budget, and fewer only if no eligible place remains among the key presses that were found. That every press is found is only tested.
-- `mistype` always ends, and fails for just the two reasons above.
+- Each slip types what its label says, for all nine kinds, by keys that the layout has. So the stray key of a `neighboring_key` or `extra_key` slip shares an edge with the intended key.
+- No slip includes a protected byte, or part of a character that the layout can't type whole, or is of a kind whose weight is 0.
+- There are never more slips than the budget, and fewer only if no eligible place remains anywhere in the text, beside the slips that were made.
+- If you ask for a slip in printable ASCII that the layout can type, you get one, so long as the text isn't empty, nothing is protected and `dropped_key` has some weight.
+- `mistype` fails for just the two reasons above. `undo` fails just if the slips are out of order, one comes twice, or the text doesn't have what one says was typed.
+
+For every text and word, and every list of rows:
+- `occurrences` returns every place where the word appears, once each and from left to right, and nothing else. An empty word has none. `mistype` accepts those spans, and then no slip includes any of the word.
+- `Layout.new` gives each character the position, hand and shift that its row says, and adds nothing but the space bar. Two characters are neighbors just if shift is the same for both, and they're next to each other in a row, or less than a key apart in rows that follow each other. The space bar has no neighbors.
+- `Layout.new` refuses just a row with unequal numbers of plain and shifted characters, one that gives the left hand more keys than it has, and a character that comes twice.
+
+`mistype`, `undo`, `occurrences` and `Layout.new` always end, and never panic. No index or sum in the package relies on a check at run time.
+
+The proofs stop here:
+- They assume that memory doesn't run out, and that Stet's own packages keep their claims.
+- What counts as a letter, or as one character to a reader, is whatever Stet's `unicode` package says.
+- They read a kind's weight by `Mix.weight`, which is itself only proved right for the mixes that `Mix.only` makes.
+- Protecting a word doesn't protect what's beside it, so the space before it may still be dropped.
 
 These are only tested:
-- That rows turn into the right positions, and that the built-in layouts are right. Every QWERTY letter's neighbors are checked against a handwritten list, and so are a few keys of the others.
-- That the other seven kinds type what the table says, and that eligibility means what the table says. Results are compared with a separate, plain model.
-- The odds, that a larger budget keeps earlier slips, undoing only some slips, and `occurrences`.
-
-Some indexes are checked at run time and aren't proved, so the proofs cover the calls that return.
+- That the built-in layouts' rows are those of real keyboards. Every key of all four is checked, with its neighbors, hand, mirror and shift, against a table made from the X Keyboard Configuration database.
+- That a slip is never made at a place that the table above rules out for what comes next, such as a repeated key before the same character. Results are compared with a separate, plain model, on every key of every built-in layout.
+- The odds, the default weights, that a larger budget keeps earlier slips, and that spare numbers are ignored.
+- Which of several faults a refusal names, and its wording.
 
 ## Speed
 A short query takes about a microsecond. A megabyte of text takes about 0.1 s and 150 MB of memory, or 2 s if every place is to slip, so pass a large corpus a record or a paragraph at a time.
