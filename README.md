@@ -87,7 +87,7 @@ For every text and word, and every list of rows:
 - `Layout.new` gives each character the position, hand and shift that its row says, and adds nothing but the space bar. Two characters are neighbors just if shift is the same for both, and they're next to each other in a row, or less than a key apart in rows that follow each other. The space bar has no neighbors.
 - `Layout.new` refuses just a row with unequal numbers of plain and shifted characters, one that gives the left hand more keys than it has, and a character that comes twice.
 
-`mistype`, `undo`, `occurrences` and `Layout.new` always end, and never panic. No index or sum in the package relies on a check at run time.
+`mistype`, `undo`, `occurrences` and `Layout.new` always end, and never panic. Every index and sum in the package is proved to be in range.
 
 The proofs stop here:
 - They assume that memory doesn't run out, and that Stet's own packages keep their claims.

@@ -196,10 +196,12 @@ pub proof fn protected_words_are_untouched(
 }
 
 // Puts right the given slips of a mistyped text: all of them, or any that you pick, in their order.
-// It fails if the text doesn't have what a slip says was typed.
+// It fails if they're out of order, one comes twice, or the text doesn't have what one typed.
 pub fn undo(typed: Str, slips: [Slip]) -> Text fails Mismatch {
   claim terminates
   claim never panics
+  claim succeeds == record.can_be_undone(slips, typed)
+  claim if succeeds { result.bytes == record.put_right(typed, slips) }
 
   record.undo(typed, slips)
 }
