@@ -74,6 +74,12 @@ test "consecutive numbers spread slips evenly over the text" {
   expect hits.all(count => 150 <= count <= 250)
 }
 
+test "a number that comes again doesn't make the same slip again" {
+  text = "the quick brown fox ".repeat(20)
+  slips = mistype(text, qwerty, 20, List.filled(20, u64(7))).slips
+  expect Set.of(slips.map(slip => slip.kind)).size >= 3
+}
+
 test "a slip doesn't reach across what's protected or can't be typed" {
   swaps = Mix.only([:swapped_hands])
   expect mistype("he", qwerty, 1, [0], mix: swaps).text == "eh"
