@@ -80,6 +80,22 @@ test "a number that comes again doesn't make the same slip again" {
   expect Set.of(slips.map(slip => slip.kind)).size >= 3
 }
 
+// Each bound is seven standard deviations away, so no list of numbers should meet it by chance.
+test "a call's slips are spread over the text and the kinds, however few numbers differ" (
+  first: u64,
+  others: List<u64>,
+) {
+  faces = [first] + others
+  rolls = List.filled_by(1000, at => faces[at % faces.size])
+  mix = Mix.only([:neighboring_key, :repeated_key])
+  slips = mistype("asdfghjkle".repeat(500), qwerty, 1000, rolls, mix: mix).slips
+
+  expect 390 <= slips.count(slip => slip.kind == :repeated_key) <= 610
+  for fifth in 0..5 {
+    expect 120 <= slips.count(slip => slip.span.start / 1000 == fifth) <= 280
+  }
+}
+
 test "a slip doesn't reach across what's protected or can't be typed" {
   swaps = Mix.only([:swapped_hands])
   expect mistype("he", qwerty, 1, [0], mix: swaps).text == "eh"
