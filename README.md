@@ -40,7 +40,7 @@ demo/main.stet is another example, which `stet build demo/main.stet -o tmp/demo`
 
 A `Span { start, end }` counts **bytes**, and leaves out `end`. A `Slip` has its `kind`, the `intended` and `typed` texts, its `span` in the original, and its `typed_start` in the mistyped text.
 
-The numbers can be any `u64`s, even 1, 2, 3. With the same numbers, a larger budget keeps the slips of a smaller one.
+The numbers can be any `u64`s, even 1, 2, 3 or 7, 7, 7. With the same numbers, a larger budget keeps the slips of a smaller one.
 
 ## The slips
 | Kind | Example | Where it's eligible | Weight |

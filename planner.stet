@@ -38,13 +38,16 @@ pub fn plan(job: Job, numbers: [u64]) -> List<Planned> {
   })
 
   var chosen = Chosen { slips: [], is_taken: List.filled(job.text.size + 1, false) }
+  var times_used = Map<u64, Int>()
   for at, number in numbers {
     invariant chosen.slips.size == at and chosen.is_taken.size == job.text.size + 1
     invariant are_apart(chosen.slips)
     invariant has_every_place(untried, job, chosen.slips)
 
-    // Each number seeds a generator, so small or similar numbers do as well as any.
-    var rng = random.new(number)
+    // Each number seeds a generator, so small or similar numbers do as well as any. One that comes
+    // again gets another stream, or it would pick the same kind at nearly the same place.
+    var rng = random.stream(number, times_used.get(number) else 0)
+    times_used.increment(number)
     slip = draw(job, chosen, edit untried, edit rng) else break
     chosen.add(slip)
   }
