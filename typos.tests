@@ -183,6 +183,10 @@ test "every occurrence is found, even one that overlaps another" {
   expect occurrences("banana", each("", "x", "bananas")).is_empty()
 }
 
+test "a long word that overlaps itself everywhere is found in good time" {
+  expect occurrences("-".repeat(6_000_000), "-".repeat(5_000_000)).size == 1_000_001
+}
+
 table Letter | char: Str {
   a          | "a"
   e_acute    | "é"
