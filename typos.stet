@@ -6,6 +6,8 @@ pub module
 
 must only panic explicitly
 
+import cost
+
 import ./eligibility { may_follow, no_place_remains }
 import ./keyboard
 import ./layouts
@@ -144,6 +146,9 @@ pub fn occurrences(text: Str, part: Str) -> List<Span> {
 
   // They're from left to right, and none comes twice.
   claim every i in 1..result.size { result[i - 1].start < result[i].start }
+
+  // The work is in proportion to the text, whatever the word.
+  claim cost.steps() <= 400 * (text.size + 1)
 
   var spans = List<Span>()
   if part.is_empty() { return spans }
