@@ -4,6 +4,8 @@
 
 pub module
 
+part proofs/occurrences
+
 must only panic explicitly
 
 import cost
@@ -153,23 +155,50 @@ pub fn occurrences(text: Str, part: Str) -> List<Span> {
   var spans = List<Span>()
   if part.is_empty() { return spans }
 
-  var from: Size = 0
-  while text.bytes[from..].find_bytes(part) is some(offset) {
-    invariant every span in spans { is_occurrence(span, text, part) and span.start < from }
+  var next = text.bytes.find_bytes(part)
+  while next is some(start) {
+    invariant if next is some(at) { appears_at(text, part, at) }
+    invariant every span in spans {
+      is_occurrence(span, text, part) and span.start < (next else text.size)
+    }
 
-    // Nothing before `from` has been missed.
-    invariant every start in 0..from {
-      if appears_at(text, part, start) {
-        any span in spans { span.start == start }
+    // Nothing before `next` has been missed.
+    invariant every at in 0..(next else text.size) {
+      if appears_at(text, part, at) {
+        any span in spans { span.start == at }
       }
     }
 
-    decreases text.size - from
+    invariant if next is some(at) and spans.last() is some(last) {
+      are_in_a_row(text, part, last.start, at)
+    }
 
-    start = from + offset
+    // Some work is saved up from each gap, to pay for the search that follows it.
+    invariant if next is some(at) {
+      gap = if spans.last() is some(last) { at - last.start } else { part.size }
+      cost.steps() + 100 * gap <= 300 * (at + part.size)
+    } else {
+      cost.steps() <= 400 * (text.size + 1)
+    }
+
+    decreases text.size - (next else text.size)
+
+    // Where the text goes on as it did after the last match, the next is as far on again. Searching
+    // there would read all of `part` for each match, however much they overlap.
+    end = start + part.size
+    if spans.last() is some(last) and text.bytes[end..].starts_with(text.bytes[last.end..end]) {
+      proof repeats_with_the_text(text, part, last.start, start)
+      next = start + (start - last.start)
+    } else {
+      next = text.bytes[start + 1..].find_bytes(part).map(offset => start + 1 + offset)
+      prove if next is some(at) { are_in_a_row(text, part, start, at) }
+      prove if next is some(at) and spans.last() is some(last) { at > last.end } by {
+        close_matches_repeat(text, part, spans[spans.size - 1].start, start, next else text.size)
+      }
+    }
+
     proof utf8_match(text, part, start)
-    spans.push(Span { start, end: start + part.size })
-    from = start + 1
+    spans.push(Span { start, end })
   }
 
   spans

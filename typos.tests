@@ -183,6 +183,11 @@ test "every occurrence is found, even one that overlaps another" {
   expect occurrences("banana", each("", "x", "bananas")).is_empty()
 }
 
+test "a word may overlap itself by different amounts in one text" {
+  starts = occurrences("aabaabaabaaabaaabaabaaba", "aabaa").map(span => span.start)
+  expect starts == [0, 3, 6, 10, 14, 17]
+}
+
 test "a long word that overlaps itself everywhere is found in good time" {
   expect occurrences("-".repeat(6_000_000), "-".repeat(5_000_000)).size == 1_000_001
 }
