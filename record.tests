@@ -38,6 +38,11 @@ test "a slip that's given twice is refused" {
   expect undo(sample().text, [slip, slip]) fails Mismatch { index: 1 }
 }
 
+test "a slip with an empty span is refused too if it's given twice" {
+  slip = Slip { ..sample().slips[2], span: Span { start: 9, end: 9 } }
+  expect undo(sample().text, [slip, slip]) fails Mismatch { index: 1 }
+}
+
 test "a forged record is refused or undone, and never panics" (typed: Text, slips: List<Slip>) {
   restored = undo(typed, slips) catch _ { return }
   expect restored.size == typed.size + slips.sum(slip => slip.intended.size - slip.typed.size)
