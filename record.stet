@@ -90,6 +90,11 @@ pub fn undo(typed: Str, slips: [Slip]) -> Text fails Mismatch {
   claim succeeds == can_be_undone(slips, typed)
   claim if succeeds { result.bytes == put_right(typed, slips) }
 
+  // Nothing is put right twice, whoever made the slips.
+  claim if succeeds {
+    every at, slip in slips { not slips[..at].has(slip) }
+  }
+
   var output = "", done: Size = 0
   for index, slip in slips {
     // The output is right as far as the end of the slip before.

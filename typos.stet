@@ -237,6 +237,11 @@ pub fn undo(typed: Str, slips: [Slip]) -> Text fails Mismatch {
   claim succeeds == record.can_be_undone(slips, typed)
   claim if succeeds { result.bytes == record.put_right(typed, slips) }
 
+  // Nothing is put right twice, whoever made the slips.
+  claim if succeeds {
+    every at, slip in slips { not slips[..at].has(slip) }
+  }
+
   record.undo(typed, slips)
 }
 
