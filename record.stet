@@ -56,7 +56,7 @@ pub fn carry_out(text: Str, plan: [Planned]) -> Mistyped {
   // `mistype` is proved to meet this. It's checked at run time too, since that's how the tests on
   // damaged input know that a plan is only for its own text.
   require every slip in plan {
-    slip.span.start <= slip.span.end
+    slip.span.start < slip.span.end
       and text.is_boundary(slip.span.start)
       and text.is_boundary(slip.span.end)
   }
@@ -101,7 +101,7 @@ pub fn undo(typed: Str, slips: [Slip]) -> Text fails Mismatch {
     invariant output.bytes == put_right_so_far(typed, slips[..index])
 
     // A dropped key takes up no typed bytes, so only its span shows that it's been given twice.
-    if index > 0 and slip.span.start < slips[index - 1].span.end { fail Mismatch { index } }
+    if index > 0 and not slip.span.is_after(slips[index - 1].span) { fail Mismatch { index } }
 
     end = slip.typed_start + slip.typed.size
     gap = typed.slice(done, slip.typed_start) else fail Mismatch { index }
@@ -115,11 +115,15 @@ pub fn undo(typed: Str, slips: [Slip]) -> Text fails Mismatch {
   output
 }
 
+// The starts are compared too, since a caller's span may be empty or backwards.
+fn Span.is_after(self, other: Span) -> Bool { other.start < @start and other.end <= @start }
+
 // The slips are in order, none comes twice, and the text has what each says was typed.
 pub spec fn can_be_undone(slips: [Slip], typed: Str) -> Bool {
   every i, slip in slips {
     end = slip.typed_start + slip.typed.size
     end_before(slips, i) <= slip.span.start
+      and (every j in 0..i { slips[j].span.start < slip.span.start })
       and typed_end_before(slips, i) <= slip.typed_start
       and typed.is_boundary(slip.typed_start)
       and typed.is_boundary(end)
@@ -181,7 +185,7 @@ spec fn is_accurate(slips: [Slip], i: Int, original: Str, typed: Str) -> Bool {
   from = end_before(slips, i)
   typed_from = typed_end_before(slips, i)
   typed_end = slip.typed_start + slip.typed.size
-  from <= slip.span.start <= slip.span.end <= original.size
+  from <= slip.span.start < slip.span.end <= original.size
     and typed_from <= slip.typed_start
     and typed.is_boundary(slip.typed_start)
     and typed.is_boundary(typed_end)

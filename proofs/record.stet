@@ -22,6 +22,7 @@ proof fn agree_so_far(slips: [Slip], original: Str, typed: Str, picked: [Slip], 
   claim typed_from <= typed_end_before(slips, count) <= typed.size
   claim from <= end_before(slips, count) <= original.size
   claim end_before(undone, undone.size) <= end_before(slips, count)
+  claim every slip in undone { slip.span.start < end_before(slips, count) }
   claim can_be_undone(undone, typed)
   claim put_right_so_far(typed, undone) + between(typed, typed_from, typed_end_before(slips, count))
     == with_slips_so_far(original, left) + between(original, from, end_before(slips, count))
