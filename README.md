@@ -93,7 +93,6 @@ For every text and word, and every list of rows:
 The proofs stop here:
 - They assume that memory doesn't run out, and that Stet's own packages keep their claims.
 - What counts as a letter, or as one character to a reader, is whatever Stet's `unicode` package says.
-- They read a kind's weight by `Mix.weight`, which is itself only proved right for the mixes that `Mix.only` makes.
 - Protecting a word doesn't protect what's beside it, so the space before it may still be dropped.
 
 These are only tested:

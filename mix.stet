@@ -30,6 +30,21 @@ pub fn Mix.weight(self, kind: Kind) -> u32 {
   }
 }
 
+// Other claims read a mix by `weight`, so they'd be wrong too if it misread one.
+pub proof fn weights_are_as_given(mix: Mix) {
+  claim mix == Mix {
+    neighboring_key: mix.weight(:neighboring_key),
+    mirrored_key: mix.weight(:mirrored_key),
+    swapped_hands: mix.weight(:swapped_hands),
+    wrong_double: mix.weight(:wrong_double),
+    late_shift: mix.weight(:late_shift),
+    missed_shift: mix.weight(:missed_shift),
+    dropped_key: mix.weight(:dropped_key),
+    repeated_key: mix.weight(:repeated_key),
+    extra_key: mix.weight(:extra_key),
+  }
+}
+
 // Makes just these kinds, equally often.
 pub fn Mix.only(kinds: [Kind]) -> Mix {
   claim every kind: Kind {

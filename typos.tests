@@ -109,7 +109,8 @@ test "an empty span protects nothing" {
 }
 
 test "kinds are made in proportion to their weights, however few places each has" {
-  mix = Mix { ..Mix.only([]), neighboring_key: 3, wrong_double: 1 }
+  unit: u32 = each(1, u32.max_value() / 3)
+  mix = Mix { ..Mix.only([]), neighboring_key: 3 * unit, wrong_double: unit }
   doubles = numbers(2000).count(number => {
     mistype("a very long book", qwerty, 1, [number], mix: mix).slips[0].kind == :wrong_double
   })
