@@ -80,7 +80,7 @@ For every text, layout, budget, mix and list of numbers:
 - No slip includes a protected byte, or part of a character that the layout can't type whole, or is of a kind whose weight is 0.
 - There are never more slips than the budget, and fewer only if no eligible place remains anywhere in the text, beside the slips that were made.
 - If you ask for a slip in printable ASCII that the layout can type, you get one, so long as the text isn't empty, nothing is protected and `dropped_key` has some weight.
-- `mistype` fails for just the two reasons above. `undo` fails just if the slips are out of order, one comes twice, or the text doesn't have what one says was typed.
+- `mistype` fails for just the two reasons above, and the fault that it names is a real one. `undo` fails just if the slips are out of order, one comes twice, or the text doesn't have what one says was typed.
 
 For every text and word, and every list of rows:
 - `occurrences` returns every place where the word appears, once each and from left to right, and nothing else. An empty word has none. `mistype` accepts those spans, and then no slip includes any of the word.

@@ -71,6 +71,13 @@ test "a character can't be on both sides of one key" {
   expect Layout.new([row(0, "a", "a")]) fails :repeated_character('a')
 }
 
+test "a refusal names the first bad row" {
+  expect Layout.new([row(0, "ab", "A"), row(0, "c", "c")]) fails :uneven_row(0)
+  expect Layout.new([row(0, "c", "c"), row(0, "ab", "A")]) fails :repeated_character('c')
+  rows = [row(0, "a", "A"), row(0, "", ""), row(0, "c", "c")]
+  expect Layout.new(rows) fails :too_many_left_hand_keys(1)
+}
+
 test "each refusal says what's wrong" {
   expect "{LayoutError.uneven_row(1)}"
     == "row 1 has different numbers of plain and shifted characters"

@@ -70,6 +70,8 @@ pub fn mistype(
   claim terminates
   claim never panics
   claim succeeds == (numbers.size >= budget and every span in protected { is_whole(span, text) })
+  claim if fails :too_few_numbers { numbers.size < budget }
+  claim if fails :bad_span(span) { protected.has(span) and not is_whole(span, text) }
 
   // The record is exact, and its slips don't overlap.
   claim if succeeds { explains(result.slips, text, result.text) }

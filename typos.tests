@@ -30,6 +30,12 @@ test "a span has to be whole characters of the text" {
   expect mistype("né", qwerty, 1, [7], [span]) fails :bad_span(_)
 }
 
+test "a refusal names the numbers first, and then the first bad span" {
+  spans = [Span { start: 0, end: 1 }, Span { start: 0, end: 2 }, Span { start: 0, end: 4 }]
+  expect mistype("né", qwerty, 1, [], spans) fails :too_few_numbers
+  expect mistype("né", qwerty, 1, [7], spans) fails :bad_span(Span { start: 0, end: 2 })
+}
+
 test "each refusal says what's wrong" {
   bad_span = RequestError.bad_span(Span { start: 0, end: 2 })
   expect "{bad_span}" == "bytes 0..2 aren't whole characters of the text"
