@@ -77,6 +77,7 @@ For every text, layout, budget, mix and list of numbers:
 - Each slip is where it says in both texts, none overlap, and everything between them is unchanged. No slip starts right after a dropped key.
 - Each slip changes the text, and together they never give the original back.
 - Each slip types what its label says, for all nine kinds, by keys that the layout has. So the stray key of a `neighboring_key` or `extra_key` slip shares an edge with the intended key.
+- No key is dropped or repeated before the same character, and an extra key that lands after the right one isn't the character that comes next.
 - No slip includes a protected byte, or part of a character that the layout can't type whole, or is of a kind whose weight is 0.
 - There are never more slips than the budget, and fewer only if no eligible place remains anywhere in the text, beside the slips that were made.
 - If you ask for a slip in printable ASCII that the layout can type, you get one, so long as the text isn't empty, nothing is protected and `dropped_key` has some weight.
@@ -97,9 +98,10 @@ The proofs stop here:
 
 These are only tested:
 - That the built-in layouts' rows are those of real keyboards. Every key of all four is checked, with its neighbors, hand, mirror and shift, against a table made from the X Keyboard Configuration database.
-- That a slip is never made at a place that the table above rules out for what comes next, such as a repeated key before the same character. Results are compared with a separate, plain model, on every key of every built-in layout.
 - The odds, the default weights, that a larger budget keeps earlier slips, and that spare numbers are ignored.
 - Which of several faults a refusal names, and its wording.
+
+Results are also compared with a separate, plain model, on every key of every built-in layout.
 
 ## Speed
 A short query takes about a microsecond. A megabyte of text takes about 0.1 s and 150 MB of memory, or 2 s if every place is to slip, so pass a large corpus a record or a paragraph at a time.

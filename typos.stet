@@ -94,6 +94,13 @@ pub fn mistype(
     }
   }
 
+  // No key is dropped before the same character, and no slip just types ahead what comes next.
+  claim if succeeds {
+    every slip in result.slips {
+      stands_out(slip.intended, slip.typed, text.bytes[slip.span.end..], slip.kind)
+    }
+  }
+
   claim if succeeds { result.slips.size <= budget }
   claim if succeeds and result.slips.size < budget {
     no_place_remains(text, layout, protected, mix, result.slips)
