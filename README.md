@@ -48,7 +48,7 @@ The numbers can be any `u64`s, even 1, 2, 3 or 7, 7, 7. With the same numbers, a
 | `neighboring_key` | the → thw | A key with a neighbor | 30 |
 | `mirrored_key` | kind → dind | A key with a counterpart under the other hand | 3 |
 | `swapped_hands` | the → teh | Two keys in a row by different hands. The thumb, on the space bar, counts as a third hand | 16 |
-| `wrong_double` | book → bokk, bbok | A double letter beside another letter, all in the same case | 6 |
+| `wrong_double` | book → bokk, bbok | A double letter beside another letter, all typed with shift or all without | 6 |
 | `late_shift` | The → THe | A shifted key, and then a plain one that shift changes | 6 |
 | `missed_shift` | The → the | A shifted key that also has a plain character | 4 |
 | `dropped_key` | the → te | Any key, unless the same character comes next | 18 |

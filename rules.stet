@@ -121,7 +121,7 @@ pub spec fn can_happen(kind: Kind, meant: [Keystroke], rest: [u8], layout: Layou
     :neighboring_key | :extra_key => any hit in layout.keystrokes { is_neighbor(first, hit) }
     :mirrored_key => any hit in layout.keystrokes { is_mirror(first, hit) }
     :swapped_hands => first.key.hand != meant[1].key.hand
-    :wrong_double => are_letters_in_one_case(first, meant[2])
+    :wrong_double => are_letters_shifted_alike(first, meant[2])
       and (first.char == meant[1].char) != (meant[1].char == meant[2].char)
     :late_shift => first.is_shifted
       and not meant[1].is_shifted
@@ -158,7 +158,7 @@ pub spec fn is_as_labeled(kind: Kind, intended: [u8], typed: [u8], layout: Layou
       :wrong_double => any last in strokes {
         b = bytes_of(last.char)
         first.char != last.char
-          and are_letters_in_one_case(first, last)
+          and are_letters_shifted_alike(first, last)
           and (intended == a + a + b and typed == a + b + b
             or intended == a + b + b and typed == a + a + b)
       }
@@ -180,7 +180,7 @@ pub spec fn is_as_labeled(kind: Kind, intended: [u8], typed: [u8], layout: Layou
   }
 }
 
-spec fn are_letters_in_one_case(a: Keystroke, b: Keystroke) -> Bool {
+spec fn are_letters_shifted_alike(a: Keystroke, b: Keystroke) -> Bool {
   [a, b].all(stroke => unicode.is_letter(stroke.char) and stroke.is_shifted == a.is_shifted)
 }
 

@@ -53,7 +53,7 @@ test "the wrong letter is doubled on either side of a double" {
   expect typed_for(:wrong_double, "OOK") == ["OKK"]
 }
 
-test "a wrong double needs one pair, and letters in the same case" {
+test "a wrong double needs one pair, and letters with shift the same" {
   expect typed_for(:wrong_double, each("bok", "ooo", "oko", "oo ", "ll,", "100", "Loo")).is_empty()
 }
 

@@ -161,6 +161,10 @@ test "characters of several bytes slip like any others" {
   expect mistype("süß", qwertz, 1, [0], mix: Mix.only([:swapped_hands])).text == "üsß"
 }
 
+test "a wrong double goes by shift, even where that types a small letter" {
+  expect mistype("LLµ llµ", azerty, 2, [0, 1], mix: Mix.only([:wrong_double])).text == "Lµµ llµ"
+}
+
 test "any text on any layout can be undone" (text: Text, random: List<u64>, mix: Mix) {
   layout = each(qwerty, dvorak, qwertz, azerty)
   original = text + "Größe, déjà"
