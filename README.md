@@ -85,7 +85,6 @@ For every text, layout, budget, mix and list of numbers:
 
 For every text and word, and every list of rows:
 - `occurrences` returns every place where the word appears, once each and from left to right, and nothing else. An empty word has none. `mistype` accepts those spans, and then no slip includes any of the word.
-- The steps that `occurrences` takes grow no faster than the text, however long the word is.
 - `Layout.new` gives each character the position, hand and shift that its row says, and adds nothing but the space bar. Two characters are neighbors just if shift is the same for both, and they're next to each other in a row, or less than a key apart in rows that follow each other. The space bar has no neighbors.
 - `Layout.new` refuses just a row with unequal numbers of plain and shifted characters, one that gives the left hand more keys than it has, and a character that comes twice.
 
@@ -99,6 +98,7 @@ The proofs stop here:
 These are only tested:
 - That the built-in layouts' rows are those of real keyboards. Every key of all four is checked, with its neighbors, hand, mirror and shift, against a table made from the X Keyboard Configuration database.
 - The odds, the default weights, that a larger budget keeps earlier slips, and that spare numbers are ignored.
+- That `occurrences` stays fast for a long word that overlaps itself.
 - Which of several faults a refusal names, and its wording.
 
 Results are also compared with a separate, plain model, on every key of every built-in layout.

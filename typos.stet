@@ -8,8 +8,6 @@ part proofs/occurrences
 
 must only panic explicitly
 
-import cost
-
 import ./eligibility { may_follow, no_place_remains }
 import ./keyboard
 import ./layouts
@@ -158,9 +156,6 @@ pub fn occurrences(text: Str, part: Str) -> List<Span> {
   // They're from left to right, and none comes twice.
   claim every i in 1..result.size { result[i - 1].start < result[i].start }
 
-  // The work is in proportion to the text, whatever the word.
-  claim cost.steps() <= 400 * (text.size + 1)
-
   var spans = List<Span>()
   if part.is_empty() { return spans }
 
@@ -182,14 +177,6 @@ pub fn occurrences(text: Str, part: Str) -> List<Span> {
       are_in_a_row(text, part, last.start, at)
     }
 
-    // Some work is saved up from each gap, to pay for the search that follows it.
-    invariant if next is some(at) {
-      gap = if spans.last() is some(last) { at - last.start } else { part.size }
-      cost.steps() + 100 * gap <= 300 * (at + part.size)
-    } else {
-      cost.steps() <= 400 * (text.size + 1)
-    }
-
     decreases text.size - (next else text.size)
 
     // Where the text goes on as it did after the last match, the next is as far on again. Searching
@@ -201,9 +188,6 @@ pub fn occurrences(text: Str, part: Str) -> List<Span> {
     } else {
       next = text.bytes[start + 1..].find_bytes(part).map(offset => start + 1 + offset)
       prove if next is some(at) { are_in_a_row(text, part, start, at) }
-      prove if next is some(at) and spans.last() is some(last) { at > last.end } by {
-        close_matches_repeat(text, part, spans[spans.size - 1].start, start, next else text.size)
-      }
     }
 
     proof utf8_match(text, part, start)

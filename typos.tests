@@ -203,6 +203,14 @@ test "a long word that overlaps itself everywhere is found in good time" {
   expect occurrences("-".repeat(6_000_000), "-".repeat(5_000_000)).size == 1_000_001
 }
 
+// Reading each match in full would take this far past a test's limit.
+test "whatever a long word repeats, it's found in good time on both sides of a break" {
+  unit = each("é", "ab", "aabaa", "the fox ")
+  word = unit.repeat(8_000_000 / unit.size)
+  stretch = word + unit.repeat(250_000)
+  expect occurrences("{stretch}!{stretch}", word).size == 2 * 250_001
+}
+
 table Letter | char: Str {
   a          | "a"
   e_acute    | "é"

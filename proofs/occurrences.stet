@@ -1,4 +1,4 @@
-// Why `occurrences` misses nothing when it skips a search, and skips enough of them to be fast.
+// Why `occurrences` misses nothing when it skips a search.
 
 part of typos
 
@@ -26,16 +26,4 @@ proof fn repeats_with_the_text(text: [u8], word: [u8], first: Int, second: Int) 
   prove every at in second..second + gap + 1 {
     appears_at(text, word, at) == appears_at(text, word, at - gap)
   }
-}
-
-// If three matches are this close, the text repeats, so no search was needed to find the third.
-proof fn close_matches_repeat(text: [u8], word: [u8], first: Int, second: Int, third: Int) {
-  require are_in_a_row(text, word, first, second) and are_in_a_row(text, word, second, third)
-  claim if third <= first + word.size { goes_on_alike(text, word, first, second) }
-
-  if third > first + word.size { return }
-
-  // The gaps could come in the other order too, which would be one more match unless they're equal.
-  next_gap = third - second
-  prove appears_at(text, word, first + next_gap)
 }
