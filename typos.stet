@@ -220,6 +220,11 @@ pub proof fn protected_words_are_untouched(
       }
     }
   }
+
+  spans = occurrences(text, word)
+  if mistype(text, layout, budget, numbers, spans, mix) returns mistyped {
+    clear_slips_are_apart(mistyped.slips, spans)
+  }
 }
 
 // Puts right the given slips of a mistyped text: all of them, or any that you pick, in their order.

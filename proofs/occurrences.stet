@@ -1,4 +1,4 @@
-// Why `occurrences` misses nothing when it skips a search.
+// Why `occurrences` misses nothing when it skips a search, and no slip overlaps what it finds.
 
 part of typos
 
@@ -25,5 +25,24 @@ proof fn repeats_with_the_text(text: [u8], word: [u8], first: Int, second: Int) 
   gap = second - first
   prove every at in second..second + gap + 1 {
     appears_at(text, word, at) == appears_at(text, word, at - gap)
+  }
+}
+
+proof fn clear_slips_are_apart(slips: [Slip], spans: [Span]) {
+  require every slip in slips {
+    slip.span.start < slip.span.end and is_clear_of(slip.span, spans)
+  }
+
+  require every span in spans { span.start < span.end }
+  claim every slip in slips {
+    every span in spans { span.end <= slip.span.start or slip.span.end <= span.start }
+  }
+
+  // If a slip overlapped a span, it would do so where the later of them starts.
+  prove every slip in slips {
+    every span in spans {
+      byte = max(slip.span.start, span.start)
+      if byte < slip.span.end { not presses.is_in_any(byte, spans) }
+    }
   }
 }
