@@ -74,6 +74,7 @@ pub fn Layout.new(rows: [Row]) -> Layout fails LayoutError {
   var layout = Layout { keystrokes: [Keystroke { char: ' ', key: space_bar, is_shifted: false }] }
 
   for number, row in rows {
+    // The layout has just the space bar and the keys of the rows above.
     invariant is_built_up_to(layout.keystrokes, rows, number, 0)
 
     plain = row.plain.char_list()

@@ -83,11 +83,12 @@ fn add_neighbor(meant: Keystroke, rest: [u8], layout: Layout) -> List<Outcome> {
     Outcome { typed: "{meant.char}{hit.char}", weight: stray_weight(meant, hit) }
   })
 
-  // Each half is quick to prove by itself.
+  // A stray key that lands first shows at once, since it differs from the right one.
   prove every hit in neighbors {
     not (bytes_of(hit.char) + intended).is_prefix_of(intended + rest)
   }
 
+  // Each half is quick to prove by itself.
   prove every outcome in before { is_as_labeled(:extra_key, intended, outcome.typed, layout) }
   prove every outcome in after { is_as_labeled(:extra_key, intended, outcome.typed, layout) }
   before + after

@@ -17,6 +17,7 @@ proof fn reads_one_way(text: Str, span: Span, char: Char, other_span: Span, othe
   require text.bytes[other_span.start..other_span.end] == bytes_of(other)
   claim other_span == span and other == char
 
+  // No character starts with a continuation byte.
   prove every i in 1..bytes_of(char).size { is_continuation_byte(bytes_of(char), i) }
 }
 
