@@ -188,6 +188,20 @@ test "undoing any of the slips leaves just the others" (random: [u64; 8], picks:
   expect undo(mistyped.text, picked) == expected
 }
 
+test "slips can be undone one after another" {
+  mistyped = mistype("Send the book", qwerty, 2, [1, 3])
+  expect mistyped.text == "Sed te book"
+  once = undo(mistyped.text, [mistyped.slips[0]])
+  expect once == "Send te book"
+  expect undo(once, [mistyped.slips[1]]) == "Send the book"
+}
+
+test "a slip that has been undone can't be undone again" {
+  mistyped = mistype("Send the book", qwerty, 2, [1, 3])
+  once = undo(mistyped.text, [mistyped.slips[0]])
+  expect undo(once, [mistyped.slips[0]]) fails _
+}
+
 test "every occurrence is found, even one that overlaps another" {
   expect occurrences("banana", "ana") == [Span { start: 1, end: 4 }, Span { start: 3, end: 6 }]
   expect occurrences("éé", "é") == [Span { start: 0, end: 2 }, Span { start: 2, end: 4 }]
