@@ -202,6 +202,40 @@ test "a slip that has been undone can't be undone again" {
   expect undo(once, [mistyped.slips[0]]) fails _
 }
 
+fn with_just(slips: [Slip], original: Str) -> Text {
+  var typed = copy original
+  for slip in reverse slips {
+    typed.replace_range(slip.span.start, slip.span.end, slip.typed)
+  }
+
+  typed
+}
+
+type Turn = Int where 0 <= it < 8
+
+// Each slip is undone at its turn, so a turn may have none of them, one or several.
+test "however the undoing is ordered and grouped, each step leaves just the remaining slips" (
+  random: [u64; 8],
+  turns: [Turn; 8],
+  mix: Mix,
+) {
+  text = "Größe süß, Allee"
+  first = mistype(text, qwertz, 8, random, mix: mix)
+  var latest = first.text
+  for turn in 0..8 {
+    var picks = List<Slip>(), remaining = List<Slip>()
+    for at, slip in first.slips {
+      if turns[at] == turn { picks.push(slip) }
+      if turns[at] > turn { remaining.push(slip) }
+    }
+
+    latest = undo(latest, picks)
+    expect latest == with_just(remaining, text)
+  }
+
+  expect latest == text
+}
+
 test "every occurrence is found, even one that overlaps another" {
   expect occurrences("banana", "ana") == [Span { start: 1, end: 4 }, Span { start: 3, end: 6 }]
   expect occurrences("éé", "é") == [Span { start: 0, end: 2 }, Span { start: 2, end: 4 }]
