@@ -4,7 +4,6 @@
 - **What are "swapped hands"?** It could mean that the two hands land in the wrong order ("the" becomes "teh"), or that the wrong hand makes the right movement ("kind" becomes "dind"). Both are made: the first is `swapped_hands`, and the second `mirrored_key`.
 - **May two slips cancel each other?** Dropping one "o" of "book" and repeating the other would be two slips that each change the text, and no typo. That's taken to be forbidden, so a few places aren't eligible that otherwise would be (rule 2).
 - **Must the slips be packed so that the budget fits?** "No eligible place remains" is read as "remains after the slips already made". Slips are drawn one at a time and never moved, so a swap can use up "he" where two smaller slips would have fitted. A budget of 3 on "the" falls short about half of the time.
-- **Should slips be undoable one call after another?** `undo` needs the text that `mistype` returned, and can't always tell if it's given another. Undo the first slip of "Snd te book", and then the second in that result, and you get "Send hte book" with no error. `undo` could instead take and return a `Mistyped`, with the other slips moved, but every caller would have to change.
 - **Should a protected span's edges be protected too?** Only its own bytes are, so a slip right beside it can change how it reads. With "KG-79" protected, "KG-79 with" can become "KG-79w ith", and with "100" protected, "$100" can become "4100". On a layout with a key for a combining mark, as Thai has, the mark can land on the last protected letter. Keeping the character on each side clear would stop that, and leave fewer places.
 
 ## Rules that must always hold
@@ -15,7 +14,7 @@
 5. I get as many slips as I asked for, and fewer only if no eligible place remains.
 6. A neighboring-key slip uses a key that really touches the one I meant.
 7. Each slip's label says what really happened.
-8. Undoing some of the slips leaves just the others.
+8. However I order and group the undoing, each step leaves an exact record of just the remaining slips, and the last gives me my text back.
 9. A word that I protect is protected everywhere that it appears.
 10. No input makes a call panic or run forever.
 
@@ -30,4 +29,4 @@
 - An extra key that lands after the right one is never the character that comes next anyway. That would be a repeated key.
 - The numbers have to cover the whole budget, even if the text is too short to use them. Any beyond it are ignored.
 - A layout with two ways to type one character is refused. Blank out the one that isn't used.
-- `undo` checks that each slip's typed text is at its place, and refuses slips that are out of order or given twice. It can't tell if the rest of the text was edited, and a dropped key matches anywhere, since it typed nothing.
+- `undo` checks the result's own slips before the picks, and names the first that's at fault, counting from 0.

@@ -18,7 +18,7 @@ fn main() {
     Console.print("{slip.kind.name} at {slip.span.start}: '{slip.intended}' -> '{slip.typed}'")
   }
 
-  Console.print(typos.undo(mistyped.text, mistyped.slips))
+  Console.print(typos.undo(mistyped, mistyped.slips).text)
 }
 ```
 ```
@@ -33,7 +33,7 @@ demo/main.stet is another example, which `stet build demo/main.stet -o tmp/demo`
 | Call | What it does |
 |-|-|
 | `mistype(text, layout, budget, numbers, protected = [], mix = Mix {})` | Returns the mistyped `text` and its `slips`, from left to right. There are fewer than `budget` only if no eligible place remains. It fails if there are fewer numbers than `budget`, or a protected span isn't whole characters of the text. |
-| `undo(typed, slips)` | Puts right all of the slips, or any that you pick, in their order. It fails if they don't match the text. Always pass the text that `mistype` returned, and not one that's partly undone, since the other slips have moved in that. |
+| `undo(mistyped, picks)` | Puts right the slips that you pick from a result, in any order. Returns a new result with just the other slips, which you can undo in turn. |
 | `occurrences(text, part)` | Returns the spans where `part` appears, for you to protect. |
 | `qwerty`, `dvorak`, `qwertz`, `azerty` | The US, US Dvorak, German and French layouts. |
 | `Layout.new(rows)` | Builds a layout of your own. |
@@ -41,6 +41,25 @@ demo/main.stet is another example, which `stet build demo/main.stet -o tmp/demo`
 A `Span { start, end }` counts **bytes**, and leaves out `end`. A `Slip` has its `kind`, the `intended` and `typed` texts, its `span` in the original, and its `typed_start` in the mistyped text.
 
 The numbers can be any `u64`s, even 1, 2, 3 or 7, 7, 7. With the same numbers, a larger budget keeps the slips of a smaller one.
+
+## Undoing in steps
+To find which slip broke your search, take them out one by one:
+
+```stet
+mistyped = typos.mistype("Send the book", typos.qwerty, 2, [1, 3])  // "Sed te book"
+once = typos.undo(mistyped, [mistyped.slips[0]])  // "Send te book", with one slip left
+twice = typos.undo(once, [mistyped.slips[1]])  // "Send the book", with none
+```
+
+The remaining slips stay as they were, except that each `typed_start` is right for the new text. A pick is known by its `kind`, `span`, `intended` and `typed`. Its `typed_start` is ignored, so you may take it from the first result or a later one.
+
+| `undo` fails with | If |
+|-|-|
+| `Mismatch { index }` | That slip of the result, picked or not, is out of order or listed twice, or the text doesn't have what it typed at its `typed_start`. |
+| `PickError.unknown_pick(index)` | That pick isn't one of this result's slips, as when it has been undone already. |
+| `PickError.repeated_pick(index)` | That pick is the same as an earlier one. |
+
+**Other edits by hand can't always be noticed,** since a result doesn't hold the original. `undo` can't tell if the text around the slips was changed, or a slip's `intended`, or if a slip was taken off the list. A dropped key matches anywhere in the text, since it typed nothing. So pass a result just as `mistype` or `undo` returned it.
 
 ## The slips
 | Kind | Example | Where it's eligible | Weight |
@@ -81,7 +100,7 @@ For every text, layout, budget, mix and list of numbers:
 - No slip includes a protected byte, or part of a character that the layout can't type whole, or is of a kind whose weight is 0.
 - There are never more slips than the budget, and fewer only if no eligible place remains anywhere in the text, beside the slips that were made.
 - If you ask for a slip in printable ASCII that the layout can type, you get one, so long as the text isn't empty, nothing is protected and `dropped_key` has some weight.
-- `mistype` fails for just the two reasons above, and the fault that it names is a real one. `undo` fails just if the slips are out of order, one comes twice, or the text doesn't have what one says was typed.
+- `mistype` fails for just the two reasons above, and the fault that it names is a real one. `undo` fails for just the reasons in its table.
 
 For every text and word, and every list of rows:
 - `occurrences` returns every place where the word appears, once each and from left to right, and nothing else. An empty word has none. `mistype` accepts those spans, and then no slip includes any of the word.

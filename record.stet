@@ -51,6 +51,18 @@ Mismatch is Shown {
   fn text(self) -> Text { "slip {@index} doesn't match the text" }
 }
 
+// The pick at this index isn't one of the slips, or is the same as an earlier pick.
+pub type PickError = unknown_pick(Size) | repeated_pick(Size)
+
+PickError is Shown {
+  fn text(self) -> Text {
+    match self {
+      :unknown_pick(index) => "pick {index} isn't one of the result's slips"
+      :repeated_pick(index) => "pick {index} is the same as an earlier one"
+    }
+  }
+}
+
 // Types the text with the planned slips in it.
 pub fn carry_out(text: Str, plan: [Planned]) -> Mistyped {
   // `mistype` is proved to meet this. It's checked at run time too, since that's how the tests on
@@ -83,36 +95,96 @@ pub fn carry_out(text: Str, plan: [Planned]) -> Mistyped {
   Mistyped { text: output, slips }
 }
 
-// Puts right the given slips, which may be all of a mistyped text's or just some, in their order.
-pub fn undo(typed: Str, slips: [Slip]) -> Text fails Mismatch {
+// Puts right the picked slips, and moves the others to where they are in the new text.
+pub fn undo(mistyped: Mistyped, picks: [Slip]) -> Mistyped fails Mismatch | PickError {
   claim terminates
   claim never panics
-  claim succeeds == can_be_undone(slips, typed)
-  claim if succeeds { result.bytes == put_right(typed, slips) }
-
-  // Nothing is put right twice, whoever made the slips.
+  claim succeeds
+    == (can_be_undone(mistyped.slips, mistyped.text) and are_picked_from(picks, mistyped.slips))
   claim if succeeds {
-    every at, slip in slips { not slips[..at].has(slip) }
+    result.text.bytes == put_right(mistyped.text, among(mistyped.slips, picks))
   }
 
-  var output = "", done: Size = 0
-  for index, slip in slips {
-    // The output is right as far as the end of the slip before.
-    invariant output.bytes == put_right_so_far(typed, slips[..index])
+  check_slips(mistyped.slips, mistyped.text)
+  is_picked = mark_picks(mistyped.slips, picks)
 
+  var output = "", slips = List<Slip>(), done: Size = 0
+  for at, slip in mistyped.slips {
+    spec undone = among(mistyped.slips[..at], picks)
+
+    invariant done == typed_end_before(mistyped.slips, at) and mistyped.text.is_boundary(done)
+    invariant typed_end_before(undone, undone.size) <= done
+    invariant output.bytes
+      == put_right_so_far(mistyped.text, undone)
+        + between(mistyped.text, typed_end_before(undone, undone.size), done)
+
+    proof one_more(mistyped.slips, picks, at)
+    output.add(mistyped.text[done..slip.typed_start])
+    if is_picked[at] {
+      output.add(slip.intended)
+    } else {
+      slips.push(Slip { ..slip, typed_start: output.size })
+      output.add(slip.typed)
+    }
+
+    done = slip.typed_start + slip.typed.size
+  }
+
+  output.add(mistyped.text[done..])
+  Mistyped { text: output, slips }
+}
+
+fn check_slips(slips: [Slip], typed: Str) fails Mismatch {
+  claim succeeds == can_be_undone(slips, typed)
+
+  var done: Size = 0
+  for index, slip in slips {
     // A dropped key takes up no typed bytes, so only its span shows that it's been given twice.
     if index > 0 and not slip.span.is_after(slips[index - 1].span) { fail Mismatch { index } }
 
     end = slip.typed_start + slip.typed.size
-    gap = typed.slice(done, slip.typed_start) else fail Mismatch { index }
+    if slip.typed_start < done { fail Mismatch { index } }
     if typed.slice(slip.typed_start, end) != slip.typed { fail Mismatch { index } }
-    output.add(gap)
-    output.add(slip.intended)
     done = end
   }
+}
 
-  output.add(typed[done..])
-  output
+// Says of each slip whether it's picked.
+fn mark_picks(slips: [Slip], picks: [Slip]) -> List<Bool> fails PickError {
+  proved require every i, slip in slips {
+    every j in 0..i { slips[j].span.start < slip.span.start }
+  }
+
+  claim succeeds == are_picked_from(picks, slips)
+  claim if succeeds {
+    result.size == slips.size and every at, slip in slips { result[at] == is_one_of(slip, picks) }
+  }
+
+  var by_start = Map<Size, Size>()
+  for at, slip in slips {
+    invariant every i in 0..at { by_start.get(slips[i].span.start) == i }
+    invariant every _, i in by_start { i < at }
+
+    by_start[slip.span.start] = at
+  }
+
+  var is_picked = List.filled(slips.size, false)
+  for index, pick in picks {
+    invariant are_picked_from(picks[..index], slips)
+    invariant every at, slip in slips { is_picked[at] == is_one_of(slip, picks[..index]) }
+
+    at = by_start.get(pick.span.start) else fail PickError.unknown_pick(index)
+    if not slips[at].is_known_as(pick) { fail PickError.unknown_pick(index) }
+    if is_picked[at] { fail PickError.repeated_pick(index) }
+    is_picked[at] = true
+  }
+
+  is_picked
+}
+
+// `typed_start` is left out, since it changes as other slips are undone.
+fn Slip.is_known_as(self, pick: Slip) -> Bool {
+  @kind == pick.kind and @span == pick.span and @intended == pick.intended and @typed == pick.typed
 }
 
 // The starts are compared too, since a caller's span may be empty or backwards.
@@ -158,13 +230,25 @@ spec fn between(bytes: [u8], start: Int, end: Int) -> [u8] {
   if 0 <= start <= end <= bytes.size { bytes[start..end] } else { [] }
 }
 
+// Each pick is one of the slips, and none comes twice.
+pub spec fn are_picked_from(picks: [Slip], slips: [Slip]) -> Bool {
+  every i, pick in picks { is_one_of(pick, slips) and not is_one_of(pick, picks[..i]) }
+}
+
 pub spec fn among(slips: [Slip], picked: [Slip]) -> [Slip] {
-  slips.filter(slip => picked.has(slip))
+  slips.filter(slip => is_one_of(slip, picked))
 }
 
 pub spec fn other_than(slips: [Slip], picked: [Slip]) -> [Slip] {
-  slips.filter(slip => not picked.has(slip))
+  slips.filter(slip => not is_one_of(slip, picked))
 }
+
+pub spec fn is_one_of(slip: Slip, slips: [Slip]) -> Bool {
+  any other in slips { is_same_slip(slip, other) }
+}
+
+// They differ at most in where they are in the mistyped text.
+spec fn is_same_slip(a: Slip, b: Slip) -> Bool { a == Slip { ..b, typed_start: a.typed_start } }
 
 // The slips are in order, each is where it says in both texts, and the texts are otherwise the
 // same.

@@ -14,7 +14,7 @@ import ./layouts
 import ./mix
 import ./planner { Job }
 import ./presses { is_clear_of, is_plain, open_presses, spares_broken_clusters }
-import ./record { among, explains, other_than, with_slips }
+import ./record { among, are_picked_from, explains, other_than, with_slips }
 import ./rules { reach, stands_out, is_as_labeled }
 
 pub type Hand = keyboard.Hand
@@ -26,6 +26,7 @@ pub type LayoutError = keyboard.LayoutError
 pub type Mismatch = record.Mismatch
 pub type Mistyped = record.Mistyped
 pub type Mix = mix.Mix
+pub type PickError = record.PickError
 pub type Row = keyboard.Row
 pub type Slip = record.Slip
 pub type Span = record.Span
@@ -227,20 +228,31 @@ pub proof fn protected_words_are_untouched(
   }
 }
 
-// Puts right the given slips of a mistyped text: all of them, or any that you pick, in their order.
-// It fails if they're out of order, one comes twice, or the text doesn't have what one typed.
-pub fn undo(typed: Str, slips: [Slip]) -> Text fails Mismatch {
+// Puts right the slips that you pick, in any order, and returns the text with just the others in
+// it. A pick's `typed_start` is ignored, so it may come from this result or an earlier one.
+//
+// It fails if any of the result's own slips doesn't match its text or is out of order, or if a pick
+// isn't one of them or comes twice.
+pub fn undo(mistyped: Mistyped, picks: [Slip]) -> Mistyped fails Mismatch | PickError {
   claim terminates
   claim never panics
-  claim succeeds == record.can_be_undone(slips, typed)
-  claim if succeeds { result.bytes == record.put_right(typed, slips) }
+  claim succeeds
+    == (record.can_be_undone(mistyped.slips, mistyped.text)
+      and are_picked_from(picks, mistyped.slips))
+  claim if succeeds {
+    result.text.bytes == record.put_right(mistyped.text, among(mistyped.slips, picks))
+  }
 
   // Nothing is put right twice, whoever made the slips.
   claim if succeeds {
-    every at, slip in slips { not slips[..at].has(slip) }
+    every at, slip in mistyped.slips { not mistyped.slips[..at].has(slip) }
   }
 
-  record.undo(typed, slips)
+  claim if succeeds {
+    every at, pick in picks { not picks[..at].has(pick) }
+  }
+
+  record.undo(mistyped, picks)
 }
 
 pub proof fn undoing_restores_the_original(
@@ -252,7 +264,7 @@ pub proof fn undoing_restores_the_original(
   mix: Mix,
 ) {
   claim if mistype(text, layout, budget, numbers, protected, mix) returns mistyped {
-    undo(mistyped.text, mistyped.slips) == text
+    undo(mistyped, mistyped.slips).text == text
   }
 
   if mistype(text, layout, budget, numbers, protected, mix) returns mistyped {
@@ -288,11 +300,13 @@ pub proof fn undoing_some_leaves_the_others(
   picked: [Slip],
 ) {
   claim if mistype(text, layout, budget, numbers, protected, mix) returns mistyped {
-    undo(mistyped.text, among(mistyped.slips, picked)).bytes
-      == with_slips(text, other_than(mistyped.slips, picked))
+    if are_picked_from(picked, mistyped.slips) {
+      undo(mistyped, picked).text.bytes == with_slips(text, other_than(mistyped.slips, picked))
+    }
   }
 
   if mistype(text, layout, budget, numbers, protected, mix) returns mistyped {
+    record.all_can_be_undone(mistyped.slips, text, mistyped.text)
     record.any_can_be_undone(mistyped.slips, text, mistyped.text, picked)
   }
 }

@@ -4,7 +4,7 @@ test "the budget is met, and undoing restores the text" {
   text = "The quick brown fox"
   mistyped = mistype(text, qwerty, 3, numbers(3))
   expect mistyped.slips.size == 3 and mistyped.text != text
-  expect undo(mistyped.text, mistyped.slips) == text
+  expect undo(mistyped, mistyped.slips) == Mistyped { text, slips: [] }
 }
 
 test "with no budget, or nothing to type, nothing changes" {
@@ -41,6 +41,8 @@ test "each refusal says what's wrong" {
   expect "{bad_span}" == "bytes 0..2 aren't whole characters of the text"
   expect "{RequestError.too_few_numbers}" == "each slip in the budget needs a random number"
   expect "{Mismatch { index: 3 }}" == "slip 3 doesn't match the text"
+  expect "{PickError.unknown_pick(2)}" == "pick 2 isn't one of the result's slips"
+  expect "{PickError.repeated_pick(1)}" == "pick 1 is the same as an earlier one"
 }
 
 test "a larger budget keeps the slips of a smaller one" (random: [u64; 5]) {
@@ -169,7 +171,7 @@ test "any text on any layout can be undone" (text: Text, random: List<u64>, mix:
   layout = each(qwerty, dvorak, qwertz, azerty)
   original = text + "Größe, déjà"
   mistyped = mistype(original, layout, random.size, random, mix: mix)
-  expect undo(mistyped.text, mistyped.slips) == original
+  expect undo(mistyped, mistyped.slips) == Mistyped { text: original, slips: [] }
   expect (mistyped.text == original) == mistyped.slips.is_empty()
 }
 
@@ -185,30 +187,70 @@ test "undoing any of the slips leaves just the others" (random: [u64; 8], picks:
     }
   }
 
-  expect undo(mistyped.text, picked) == expected
+  expect undo(mistyped, picked).text == expected
 }
 
 test "slips can be undone one after another" {
   mistyped = mistype("Send the book", qwerty, 2, [1, 3])
   expect mistyped.text == "Sed te book"
-  once = undo(mistyped.text, [mistyped.slips[0]])
-  expect once == "Send te book"
-  expect undo(once, [mistyped.slips[1]]) == "Send the book"
+  h = mistyped.slips[1]
+  expect (h.intended, h.span, h.typed_start) == ("h", Span { start: 6, end: 7 }, 5)
+
+  once = undo(mistyped, [mistyped.slips[0]])
+  expect once == Mistyped { text: "Send te book", slips: [Slip { ..h, typed_start: 6 }] }
+  expect undo(once, [each(h, once.slips[0])]) == Mistyped { text: "Send the book", slips: [] }
 }
 
 test "a slip that has been undone can't be undone again" {
   mistyped = mistype("Send the book", qwerty, 2, [1, 3])
-  once = undo(mistyped.text, [mistyped.slips[0]])
-  expect undo(once, [mistyped.slips[0]]) fails _
+  [n, h] = mistyped.slips else panic("there should be two slips")
+  once = undo(mistyped, [n])
+  expect undo(once, [n]) fails PickError.unknown_pick(0)
+  expect undo(once, [h, each(h, once.slips[0])]) fails PickError.repeated_pick(1)
 }
 
-fn with_just(slips: [Slip], original: Str) -> Text {
-  var typed = copy original
+test "picking nothing returns the result as it is, unless it doesn't match its text" {
+  mistyped = mistype("Send the book", qwerty, 2, [1, 3])
+  once = undo(mistyped, [mistyped.slips[0]])
+  expect undo(once, []) == once
+  expect undo(Mistyped { ..once, text: "Send" }, []) fails Mismatch { index: 0 }
+}
+
+test "undoing a slip moves the one right after it, and not the one right before" {
+  mistyped = mistype("Send the book", qwerty, 2, [1, 10])
+  [extra, h] = mistyped.slips else panic("there should be two slips")
+  expect mistyped.text == "Send rte book"
+  expect (extra.typed, extra.span, extra.typed_start) == ("rt", Span { start: 5, end: 6 }, 5)
+  expect (h.typed, h.span, h.typed_start) == ("", Span { start: 6, end: 7 }, 7)
+
+  expect undo(mistyped, [h]) == Mistyped { text: "Send rthe book", slips: [extra] }
+  expect undo(mistyped, [extra])
+    == Mistyped { text: "Send te book", slips: [Slip { ..h, typed_start: 6 }] }
+  expect undo(mistyped, [h, extra]) == Mistyped { text: "Send the book", slips: [] }
+}
+
+test "a slip moves by bytes, and keeps its span" {
+  mistyped = mistype("café crème", azerty, 2, [2, 4], mix: Mix.only([:dropped_key]))
+  [acute, grave] = mistyped.slips else panic("there should be two slips")
+  expect mistyped.text == "caf crme"
+  expect (grave.span, grave.typed_start) == (Span { start: 8, end: 10 }, 6)
+  expect undo(mistyped, [acute])
+    == Mistyped { text: "café crme", slips: [Slip { ..grave, typed_start: 8 }] }
+}
+
+// It goes by the original and the spans, where `undo` goes by the mistyped text.
+fn with_just(slips: [Slip], original: Str) -> Mistyped {
+  var text = copy original
   for slip in reverse slips {
-    typed.replace_range(slip.span.start, slip.span.end, slip.typed)
+    text.replace_range(slip.span.start, slip.span.end, slip.typed)
   }
 
-  typed
+  moved = List.filled_by(slips.size, at => {
+    growth = slips[..at].sum(slip => slip.typed.size - slip.intended.size)
+    Slip { ..slips[at], typed_start: slips[at].span.start + growth }
+  })
+
+  Mistyped { text, slips: moved }
 }
 
 type Turn = Int where 0 <= it < 8
@@ -217,23 +259,25 @@ type Turn = Int where 0 <= it < 8
 test "however the undoing is ordered and grouped, each step leaves just the remaining slips" (
   random: [u64; 8],
   turns: [Turn; 8],
+  ranks: [u8; 8],
   mix: Mix,
 ) {
   text = "Größe süß, Allee"
   first = mistype(text, qwertz, 8, random, mix: mix)
-  var latest = first.text
+  places = List.filled_by(first.slips.size, at => at)
+  var latest = copy first
   for turn in 0..8 {
-    var picks = List<Slip>(), remaining = List<Slip>()
-    for at, slip in first.slips {
-      if turns[at] == turn { picks.push(slip) }
-      if turns[at] > turn { remaining.push(slip) }
+    picks = places.filter(at => turns[at] == turn).sorted_by(at => ranks[at])
+    remaining = places.filter(at => turns[at] > turn)
+    latest = undo(latest, picks.map(at => first.slips[at]))
+    expect latest == with_just(remaining.map(at => first.slips[at]), text)
+    expect (latest.text == text) == remaining.is_empty()
+    for at in picks {
+      expect undo(latest, [first.slips[at]]) fails PickError.unknown_pick(0)
     }
-
-    latest = undo(latest, picks)
-    expect latest == with_just(remaining, text)
   }
 
-  expect latest == text
+  expect latest == Mistyped { text, slips: [] }
 }
 
 test "every occurrence is found, even one that overlaps another" {
@@ -284,5 +328,5 @@ test "a long text with many overlapping spans is filled with slips and restored"
   protected = List.filled_by(10_000, at => Span { start: at, end: at + 10_000 })
   mistyped = mistype(text, qwerty, text.size, numbers(text.size), protected)
   expect mistyped.slips.size > 20_000 and mistyped.text[..19_999] == text[..19_999]
-  expect undo(mistyped.text, mistyped.slips) == text
+  expect undo(mistyped, mistyped.slips) == Mistyped { text, slips: [] }
 }

@@ -29,25 +29,35 @@ proof fn agree_so_far(slips: [Slip], original: Str, typed: Str, picked: [Slip], 
 
   if count > 0 {
     agree_so_far(slips, original, typed, picked, count - 1)
-    slip = slips[count - 1]
     prove is_accurate(slips, count - 1, original, typed)
-    prove slips[..count] == slips[..count - 1] + [slip]
-    were_undone = among(slips[..count - 1], picked)
-    were_left = other_than(slips[..count - 1], picked)
-    if picked.has(slip) {
-      prove undone == were_undone + [slip] and left == were_left
-      prove undone[..undone.size - 1] == were_undone
-    } else {
-      prove undone == were_undone and left == were_left + [slip]
-      prove left[..left.size - 1] == were_left
-    }
+    one_more(slips, picked, count - 1)
   }
+}
+
+// The next slip goes on the end of those that are picked, or else of the others.
+proof fn one_more(slips: [Slip], picked: [Slip], at: Int) {
+  require 0 <= at < slips.size
+
+  spec undone = among(slips[..at + 1], picked)
+  spec left = other_than(slips[..at + 1], picked)
+  spec were_undone = among(slips[..at], picked)
+  spec were_left = other_than(slips[..at], picked)
+  claim if is_one_of(slips[at], picked) {
+    undone == were_undone + [slips[at]]
+      and undone[..undone.size - 1] == were_undone
+      and left == were_left
+  } else {
+    left == were_left + [slips[at]] and left[..left.size - 1] == were_left and undone == were_undone
+  }
+
+  prove slips[..at + 1] == slips[..at] + [slips[at]]
 }
 
 pub proof fn all_can_be_undone(slips: [Slip], original: Str, typed: Str) {
   require explains(slips, original, typed)
-  claim can_be_undone(slips, typed) and put_right(typed, slips) == original.bytes
+  claim can_be_undone(slips, typed) and are_picked_from(slips, slips)
+  claim among(slips, slips) == slips and put_right(typed, slips) == original.bytes
 
   any_can_be_undone(slips, original, typed, slips)
-  filter_all(slips, slip => slips.has(slip))
+  filter_all(slips, slip => is_one_of(slip, slips))
 }

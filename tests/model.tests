@@ -132,7 +132,7 @@ fn check_against_model(board: Board, cells: [Cell], kinds: [Kind], numbers: [u64
 
   // It takes every one of the slips to restore the text.
   for count in 0..=made.size {
-    expect (undo(typed, mistyped.slips[..count]) == text) == (count == made.size)
+    expect (undo(mistyped, mistyped.slips[..count]).text == text) == (count == made.size)
   }
 }
 
