@@ -93,6 +93,7 @@ keypad = typos.Layout.new([
 ## What's proved
 For every text, layout, budget, mix and list of numbers:
 - Undoing all of the recorded slips restores the original exactly. Undoing any that you pick succeeds, and gives the original with just the other slips in it.
+- Undoing in steps does the same, in any order and grouping. Each step lists just the remaining slips, from left to right, each where it says in the new text and otherwise as it was. When none remains, the text is the original.
 - Each slip is where it says in both texts, none overlap, and everything between them is unchanged. No slip starts right after a dropped key.
 - Each slip changes the text, and together they never give the original back.
 - Each slip types what its label says, for all nine kinds, by keys that the layout has. So the stray key of a `neighboring_key` or `extra_key` slip shares an edge with the intended key.
@@ -100,7 +101,7 @@ For every text, layout, budget, mix and list of numbers:
 - No slip includes a protected byte, or part of a character that the layout can't type whole, or is of a kind whose weight is 0.
 - There are never more slips than the budget, and fewer only if no eligible place remains anywhere in the text, beside the slips that were made.
 - If you ask for a slip in printable ASCII that the layout can type, you get one, so long as the text isn't empty, nothing is protected and `dropped_key` has some weight.
-- `mistype` fails for just the two reasons above, and the fault that it names is a real one. `undo` fails for just the reasons in its table.
+- `mistype` fails for just the two reasons above, and the fault that it names is a real one. `undo` fails for just the reasons in its table, and the slip or pick that it names has that fault.
 
 For every text and word, and every list of rows:
 - `occurrences` returns every place where the word appears, once each and from left to right, and nothing else. An empty word has none. `mistype` accepts those spans, and then no slip includes any of the word.
@@ -117,10 +118,11 @@ The proofs stop here:
 These are only tested:
 - That the built-in layouts' rows are those of real keyboards. Every key of all four is checked, with its neighbors, hand, mirror and shift, against a table made from the X Keyboard Configuration database.
 - The odds, the default weights, that a larger budget keeps earlier slips, and that spare numbers are ignored.
-- That `occurrences` stays fast for a long word that overlaps itself.
+- That the slips left after an `undo` don't cancel each other.
+- That `undo` stays fast for a million picks, and `occurrences` for a long word that overlaps itself.
 - Which of several faults a refusal names, and its wording.
 
 Results are also compared with a separate, plain model, on every key of every built-in layout.
 
 ## Speed
-A short query takes about a microsecond. A megabyte of text takes about 0.1 s and 150 MB of memory, or 2 s if every place is to slip, so pass a large corpus a record or a paragraph at a time.
+A short query takes about a microsecond. A megabyte of text takes about 0.1 s and 150 MB of memory, or 2 s if every place is to slip, so pass a large corpus a record or a paragraph at a time. Undoing a million slips in one call takes about 0.1 s, or 0.3 s if the picks are shuffled. Each call of `undo` copies the text and the remaining slips, so pick many at once on a long text.

@@ -101,8 +101,24 @@ pub fn undo(mistyped: Mistyped, picks: [Slip]) -> Mistyped fails Mismatch | Pick
   claim never panics
   claim succeeds
     == (can_be_undone(mistyped.slips, mistyped.text) and are_picked_from(picks, mistyped.slips))
+  claim if fails Mismatch { index } { not is_in_place(mistyped.slips, index, mistyped.text) }
+  claim if fails PickError.unknown_pick(index) { not is_one_of(picks[index], mistyped.slips) }
+  claim if fails PickError.repeated_pick(index) { is_one_of(picks[index], picks[..index]) }
   claim if succeeds {
     result.text.bytes == put_right(mistyped.text, among(mistyped.slips, picks))
+  }
+
+  // The other slips are kept, and if the record was exact, it still is.
+  claim if succeeds {
+    are_same_slips(result.slips, other_than(mistyped.slips, picks))
+  }
+
+  claim if succeeds {
+    every original: Str {
+      if explains(mistyped.slips, original, mistyped.text) {
+        explains(result.slips, original, result.text)
+      }
+    }
   }
 
   check_slips(mistyped.slips, mistyped.text)
@@ -117,8 +133,15 @@ pub fn undo(mistyped: Mistyped, picks: [Slip]) -> Mistyped fails Mismatch | Pick
     invariant output.bytes
       == put_right_so_far(mistyped.text, undone)
         + between(mistyped.text, typed_end_before(undone, undone.size), done)
+    invariant are_same_slips(slips, other_than(mistyped.slips[..at], picks))
+    invariant every original: Str {
+      if explains(mistyped.slips, original, mistyped.text) {
+        explains_so_far(slips, original, end_before(mistyped.slips, at), output)
+      }
+    }
 
     proof one_more(mistyped.slips, picks, at)
+    spec size_before = output.size
     output.add(mistyped.text[done..slip.typed_start])
     if is_picked[at] {
       output.add(slip.intended)
@@ -128,6 +151,9 @@ pub fn undo(mistyped: Mistyped, picks: [Slip]) -> Mistyped fails Mismatch | Pick
     }
 
     done = slip.typed_start + slip.typed.size
+
+    // What's added starts with a whole character, so the slip before still ends between two.
+    prove output.is_boundary(size_before)
   }
 
   output.add(mistyped.text[done..])
@@ -136,6 +162,7 @@ pub fn undo(mistyped: Mistyped, picks: [Slip]) -> Mistyped fails Mismatch | Pick
 
 fn check_slips(slips: [Slip], typed: Str) fails Mismatch {
   claim succeeds == can_be_undone(slips, typed)
+  claim if fails Mismatch { index } { index < slips.size and not is_in_place(slips, index, typed) }
 
   var done: Size = 0
   for index, slip in slips {
@@ -156,6 +183,11 @@ fn mark_picks(slips: [Slip], picks: [Slip]) -> List<Bool> fails PickError {
   }
 
   claim succeeds == are_picked_from(picks, slips)
+  claim if fails :unknown_pick(index) { index < picks.size and not is_one_of(picks[index], slips) }
+  claim if fails :repeated_pick(index) {
+    index < picks.size and is_one_of(picks[index], picks[..index])
+  }
+
   claim if succeeds {
     result.size == slips.size and every at, slip in slips { result[at] == is_one_of(slip, picks) }
   }
@@ -192,15 +224,20 @@ fn Span.is_after(self, other: Span) -> Bool { other.start < @start and other.end
 
 // The slips are in order, none comes twice, and the text has what each says was typed.
 pub spec fn can_be_undone(slips: [Slip], typed: Str) -> Bool {
-  every i, slip in slips {
-    end = slip.typed_start + slip.typed.size
-    end_before(slips, i) <= slip.span.start
-      and (every j in 0..i { slips[j].span.start < slip.span.start })
-      and typed_end_before(slips, i) <= slip.typed_start
-      and typed.is_boundary(slip.typed_start)
-      and typed.is_boundary(end)
-      and typed.bytes[slip.typed_start..end] == slip.typed.bytes
-  }
+  every i in 0..slips.size { is_in_place(slips, i, typed) }
+}
+
+pub spec fn is_in_place(slips: [Slip], i: Int, typed: Str) -> Bool {
+  require 0 <= i < slips.size
+
+  slip = slips[i]
+  end = slip.typed_start + slip.typed.size
+  end_before(slips, i) <= slip.span.start
+    and (every j in 0..i { slips[j].span.start < slip.span.start })
+    and typed_end_before(slips, i) <= slip.typed_start
+    and typed.is_boundary(slip.typed_start)
+    and typed.is_boundary(end)
+    and typed.bytes[slip.typed_start..end] == slip.typed.bytes
 }
 
 // The mistyped text, with what was intended in place of each of these slips.
@@ -245,6 +282,10 @@ pub spec fn other_than(slips: [Slip], picked: [Slip]) -> [Slip] {
 
 pub spec fn is_one_of(slip: Slip, slips: [Slip]) -> Bool {
   any other in slips { is_same_slip(slip, other) }
+}
+
+pub spec fn are_same_slips(a: [Slip], b: [Slip]) -> Bool {
+  a.size == b.size and every i in 0..a.size { is_same_slip(a[i], b[i]) }
 }
 
 // They differ at most in where they are in the mistyped text.

@@ -14,7 +14,9 @@ import ./layouts
 import ./mix
 import ./planner { Job }
 import ./presses { is_clear_of, is_plain, open_presses, spares_broken_clusters }
-import ./record { among, are_picked_from, explains, other_than, with_slips }
+import ./record {
+  among, are_picked_from, are_same_slips, explains, is_one_of, other_than, with_slips,
+}
 import ./rules { reach, stands_out, is_as_labeled }
 
 pub type Hand = keyboard.Hand
@@ -239,8 +241,24 @@ pub fn undo(mistyped: Mistyped, picks: [Slip]) -> Mistyped fails Mismatch | Pick
   claim succeeds
     == (record.can_be_undone(mistyped.slips, mistyped.text)
       and are_picked_from(picks, mistyped.slips))
+  claim if fails Mismatch { index } { not record.is_in_place(mistyped.slips, index, mistyped.text) }
+  claim if fails PickError.unknown_pick(index) { not is_one_of(picks[index], mistyped.slips) }
+  claim if fails PickError.repeated_pick(index) { is_one_of(picks[index], picks[..index]) }
   claim if succeeds {
     result.text.bytes == record.put_right(mistyped.text, among(mistyped.slips, picks))
+  }
+
+  // The other slips are kept, and if the record was exact, it still is.
+  claim if succeeds {
+    are_same_slips(result.slips, other_than(mistyped.slips, picks))
+  }
+
+  claim if succeeds {
+    every original: Str {
+      if explains(mistyped.slips, original, mistyped.text) {
+        explains(result.slips, original, result.text)
+      }
+    }
   }
 
   // Nothing is put right twice, whoever made the slips.
@@ -309,4 +327,22 @@ pub proof fn undoing_some_leaves_the_others(
     record.all_can_be_undone(mistyped.slips, text, mistyped.text)
     record.any_can_be_undone(mistyped.slips, text, mistyped.text, picked)
   }
+}
+
+// `mistype` gives an exact record, and this takes one to the next, so it holds for any number of
+// steps, however the undoing is ordered and grouped.
+pub proof fn each_undoing_leaves_an_exact_record(text: Str, mistyped: Mistyped, picks: [Slip]) {
+  require explains(mistyped.slips, text, mistyped.text) and are_picked_from(picks, mistyped.slips)
+
+  spec left = other_than(mistyped.slips, picks)
+  claim undo(mistyped, picks) succeeds
+  claim if undo(mistyped, picks) returns next {
+    explains(next.slips, text, next.text)
+      and are_same_slips(next.slips, left)
+      and next.text.bytes == with_slips(text, left)
+      and (not left.is_empty() or next.text == text)
+  }
+
+  record.all_can_be_undone(mistyped.slips, text, mistyped.text)
+  record.any_can_be_undone(mistyped.slips, text, mistyped.text, picks)
 }

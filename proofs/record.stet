@@ -61,3 +61,13 @@ pub proof fn all_can_be_undone(slips: [Slip], original: Str, typed: Str) {
   any_can_be_undone(slips, original, typed, slips)
   filter_all(slips, slip => is_one_of(slip, slips))
 }
+
+// The slips explain how the original, as far as `end`, became `typed`.
+spec fn explains_so_far(slips: [Slip], original: Str, end: Int, typed: Str) -> Bool {
+  from = end_before(slips, slips.size)
+  typed_from = typed_end_before(slips, slips.size)
+  (every i in 0..slips.size { is_accurate(slips, i, original, typed) })
+    and from <= end <= original.size
+    and typed_from <= typed.size
+    and original.bytes[from..end] == typed.bytes[typed_from..]
+}
