@@ -323,6 +323,24 @@ test "protected words survive the largest budget" (random: [u64; 20]) {
   expect mistype(text, qwerty, 20, random, occurrences(text, "Zoë")).text.count("Zoë") == 2
 }
 
+test "a protected number doesn't gain a digit" {
+  expect mistype("$100", qwerty, 1, [32], occurrences("$100", "100")).text == "$100"
+}
+
+test "a protected word doesn't run into the next one" {
+  text = "KG-79 with"
+  expect mistype(text, qwerty, 1, [93], occurrences(text, "KG-79")).text.starts_with("KG-79 ")
+}
+
+fn thai() -> Layout {
+  Layout.new([Row { indent: 0, left_hand_keys: 2, plain: "\u{e01}\u{e34}\u{e32}", shifted: "   " }])
+}
+
+test "a protected letter doesn't gain a vowel mark" {
+  text = "\u{e01}\u{e32}"
+  expect mistype(text, thai(), 1, [2], [Span { start: 0, end: 3 }]).text == text
+}
+
 test "a long text with many overlapping spans is filled with slips and restored" {
   text = "The committee will look at a quick brown fox, OK? ".repeat(1000)
   protected = List.filled_by(10_000, at => Span { start: at, end: at + 10_000 })
