@@ -148,6 +148,24 @@ pub spec fn is_clear_of(span: Span, protected: [Span]) -> Bool {
   every byte in span.start..span.end { not is_in_any(byte, protected) }
 }
 
+// No byte of the span is in the margin of a protected one.
+pub spec fn spares_margins(span: Span, text: Str, protected: [Span]) -> Bool {
+  every byte in span.start..span.end {
+    every other in protected { not is_in_margin(byte, other, text) }
+  }
+}
+
+// The byte is part of the code point just before the span, or of the one just after it. An empty
+// span has no margin.
+spec fn is_in_margin(byte: Int, span: Span, text: Str) -> Bool {
+  span.start < span.end
+    and (are_in_one_char(byte, span.start - 1, text) or are_in_one_char(span.end, byte, text))
+}
+
+spec fn are_in_one_char(first: Int, last: Int, text: Str) -> Bool {
+  first <= last and every at in first + 1..last + 1 { not text.is_boundary(at) }
+}
+
 pub spec fn is_in_any(byte: Int, spans: [Span]) -> Bool {
   any span in spans { span.start <= byte < span.end }
 }

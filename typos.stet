@@ -13,7 +13,7 @@ import ./keyboard
 import ./layouts
 import ./mix
 import ./planner { Job }
-import ./presses { is_clear_of, is_plain, open_presses, spares_broken_clusters }
+import ./presses { is_clear_of, is_plain, open_presses, spares_broken_clusters, spares_margins }
 import ./record {
   among, are_picked_from, are_same_slips, explains, is_one_of, other_than, with_slips,
 }
@@ -85,6 +85,12 @@ pub fn mistype(
         and spares_broken_clusters(slip.span, text, layout)
         and is_as_labeled(slip.kind, slip.intended, slip.typed, layout)
     }
+  }
+
+  // What's protected still reads the same, since the character on each side of it is left alone
+  // too.
+  claim if succeeds {
+    every slip in result.slips { spares_margins(slip.span, text, protected) }
   }
 
   // The slips don't cancel each other.
