@@ -4,13 +4,12 @@
 - **What are "swapped hands"?** It could mean that the two hands land in the wrong order ("the" becomes "teh"), or that the wrong hand makes the right movement ("kind" becomes "dind"). Both are made: the first is `swapped_hands`, and the second `mirrored_key`.
 - **May two slips cancel each other?** Dropping one "o" of "book" and repeating the other would be two slips that each change the text, and no typo. That's taken to be forbidden, so a few places aren't eligible that otherwise would be (rule 2).
 - **Must the slips be packed so that the budget fits?** "No eligible place remains" is read as "remains after the slips already made". Slips are drawn one at a time and never moved, so a swap can use up "he" where two smaller slips would have fitted. A budget of 3 on "the" falls short about half of the time.
-- **Should a protected span's edges be protected too?** Only its own bytes are, so a slip right beside it can change how it reads. With "KG-79" protected, "KG-79 with" can become "KG-79w ith", and with "100" protected, "$100" can become "4100". On a layout with a key for a combining mark, as Thai has, the mark can land on the last protected letter. Keeping the character on each side clear would stop that, and leave fewer places.
 
 ## Rules that must always hold
 1. Undoing the recorded slips gives me my text back exactly.
 2. Every slip changes my text, and slips never add up to no change.
 3. No two slips overlap.
-4. What I protect is never touched.
+4. What I protect, and the character on each side of it, come out just as I gave them.
 5. I get as many slips as I asked for, and fewer only if no eligible place remains.
 6. A neighboring-key slip uses a key that really touches the one I meant.
 7. Each slip's label says what really happened.
@@ -21,7 +20,8 @@
 ## Other rules
 - What the layout has no key for passes through unchanged, and no slip reaches across it. In the built-in layouts, that includes line breaks, tabs and anything that needs a dead key or AltGr.
 - A letter with a combining mark, or a digit inside an emoji, is left alone unless the layout has a key for every part of it. Text isn't normalized.
-- Protected spans may overlap and come in any order. An empty one protects nothing.
+- Protected spans may overlap and come in any order. One that's refused is named as I gave it, without its margin.
+- Only protected spans have margins. A slip may be right beside something that the layout can't type.
 - `occurrences` matches bytes, so "Zoe" is found inside "Zoey", and not in "ZOE".
 - The character that "comes next" is the next code point, even if that's protected or has a combining mark. So the first "e" of "eé" can be dropped only if the "é" is one code point.
 - A capital is always typed with shift, and never with caps lock. Shift stays as it was for a neighboring, extra or mirrored key.

@@ -40,6 +40,8 @@ demo/main.stet is another example, which `stet build demo/main.stet -o tmp/demo`
 
 A `Span { start, end }` counts **bytes**, and leaves out `end`. A `Slip` has its `kind`, the `intended` and `typed` texts, its `span` in the original, and its `typed_start` in the mistyped text.
 
+A protected span has a **margin**: the one code point just before it and the one just after it are left alone too, whatever they are. So with "100" protected, "$100" can't become "4100". The margin goes no further, however spans meet or overlap. An empty span protects nothing, and has no margin.
+
 The numbers can be any `u64`s, even 1, 2, 3 or 7, 7, 7. With the same numbers, a larger budget keeps the slips of a smaller one.
 
 ## Undoing in steps
@@ -74,7 +76,7 @@ The remaining slips stay as they were, except that each `typed_start` is right f
 | `repeated_key` | the → thhe | Any key, unless the same character comes next | 7 |
 | `extra_key` | the → thre, ther | A key with a neighbor | 10 |
 
-A place isn't eligible if it's protected, or part of another slip, or has a character that the layout can't type with one key and shift. The character after a dropped one is always typed correctly, so that slips can't cancel each other.
+A place isn't eligible if it's protected or in a margin, or part of another slip, or has a character that the layout can't type with one key and shift. The character after a dropped one is always typed correctly, so that slips can't cancel each other.
 
 Each slip's kind is drawn by weight from the kinds that still have a place, and then each of its places is as likely as any other. The weights are a judgment, and not measurements. To change them, pass `mix: typos.Mix { late_shift: 0, dropped_key: 40 }`, or `mix: typos.Mix.only([:neighboring_key])`.
 
@@ -98,8 +100,8 @@ For every text, layout, budget, mix and list of numbers:
 - Each slip changes the text, and together they never give the original back.
 - Each slip types what its label says, for all nine kinds, by keys that the layout has. So the stray key of a `neighboring_key` or `extra_key` slip shares an edge with the intended key.
 - No key is dropped or repeated before the same character, and an extra key that lands after the right one isn't the character that comes next.
-- No slip includes a protected byte, or part of a character that the layout can't type whole, or is of a kind whose weight is 0.
-- There are never more slips than the budget, and fewer only if no eligible place remains anywhere in the text, beside the slips that were made.
+- No slip includes a byte of a protected span or its margin, or part of a character that the layout can't type whole, or is of a kind whose weight is 0.
+- There are never more slips than the budget, and fewer only if no eligible place remains anywhere in the text, beside the slips that were made. Protection rules out only the spans and their margins.
 - If you ask for a slip in printable ASCII that the layout can type, you get one, so long as the text isn't empty, nothing is protected and `dropped_key` has some weight.
 - `mistype` fails for just the two reasons above, and the fault that it names is a real one. `undo` fails for just the reasons in its table, and the slip or pick that it names has that fault.
 
@@ -113,7 +115,7 @@ For every text and word, and every list of rows:
 The proofs stop here:
 - They assume that memory doesn't run out, and that Stet's own packages keep their claims.
 - What counts as a letter, or as one character to a reader, is whatever Stet's `unicode` package says.
-- Protecting a word doesn't protect what's beside it, so the space before it may still be dropped.
+- A margin is a code point, which may be only part of what a reader sees. A slip just beyond it can still change how the margin itself reads, as by putting a Thai vowel mark on it.
 
 These are only tested:
 - That the built-in layouts' rows are those of real keyboards. Every key of all four is checked, with its neighbors, hand, mirror and shift, against a table made from the X Keyboard Configuration database.

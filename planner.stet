@@ -4,7 +4,9 @@ import random { Rng }
 
 import ./keyboard { Layout }
 import ./mix { Mix }
-import ./presses { Press, are_presses_of, is_clear_of, is_open, spares_broken_clusters }
+import ./presses {
+  Press, are_presses_of, is_clear_of, is_open, spares_broken_clusters, spares_margins,
+}
 import ./record { Kind, Planned, Span }
 import ./rules { can_happen, reach, stands_out, is_as_labeled }
 
@@ -197,6 +199,7 @@ pub spec fn is_sound(job: Job, slip: Planned) -> Bool {
     and stands_out(intended, slip.typed, job.text.bytes[slip.span.end..], slip.kind)
     and job.mix.weight(slip.kind) > 0
     and is_clear_of(slip.span, job.protected)
+    and spares_margins(slip.span, job.text, job.protected)
     and spares_broken_clusters(slip.span, job.text, job.layout)
     and is_as_labeled(slip.kind, intended, slip.typed, job.layout)
 }

@@ -10,15 +10,16 @@ import ./record { Span }
 // A keystroke, and the bytes of the text that it types.
 pub data Press { stroke: Keystroke, span: Span }
 
-// Returns a press for each character that one keystroke types and no span protects, in order.
+// Returns a press for each character that one keystroke types, in order, unless it's in a protected
+// span or right beside one.
 pub fn open_presses(text: Str, layout: Layout, protected: [Span]) -> List<Press> {
   claim are_presses_of(result, text, layout)
   claim every press: Press { result.has(press) == is_open(press, text, layout, protected) }
 
-  is_closed = mark_bytes(text.size, protected + broken_clusters(text, layout))
+  is_closed = mark_bytes(text.size, with_margins(protected, text) + broken_clusters(text, layout))
   spec broken = broken_from(0, text, layout)
-  prove every byte, is_marked in is_closed {
-    is_marked == (is_in_any(byte, protected) or is_in_any(byte, broken))
+  prove every byte in 0..text.size {
+    is_closed[byte] == (is_in_or_beside_any(byte, protected) or is_in_any(byte, broken))
   }
 
   var presses = List<Press>(), end: Size = 0
@@ -37,12 +38,23 @@ pub fn open_presses(text: Str, layout: Layout, protected: [Span]) -> List<Press>
       reads_one_way(text, span, char, press.span, press.stroke.char)
     }
 
+    proof one_byte_is_margin_enough(span, text, protected)
     end = span.end
     stroke = layout.keystroke(char) else continue
     if not is_closed[span.start..span.end].has(true) { presses.push(Press { stroke, span }) }
   }
 
   presses
+}
+
+// Widens each span that isn't empty by a byte on each side, where the text has one. That closes the
+// whole character there, since a press needs all of its bytes.
+fn with_margins(spans: [Span], text: Str) -> List<Span> {
+  claim every byte in 0..text.size { is_in_any(byte, result) == is_in_or_beside_any(byte, spans) }
+
+  spans
+    .filter(span => span.start < span.end)
+    .map(span => Span { start: max(span.start - 1, 0), end: min(span.end + 1, text.size) })
 }
 
 // Finds what a person sees as one character, but the layout can only type part of, such as a letter
@@ -93,11 +105,12 @@ fn mark_bytes(size: Size, spans: [Span]) -> List<Bool> {
   marks
 }
 
-// A key types this part of the text, which isn't protected, or part of something larger that the
-// layout can't type.
+// A key types this part of the text, which isn't protected, or in a margin, or part of something
+// larger that the layout can't type.
 pub spec fn is_open(press: Press, text: Str, layout: Layout, protected: [Span]) -> Bool {
   is_press_of(press, text, layout)
     and is_clear_of(press.span, protected)
+    and spares_margins(press.span, text, protected)
     and spares_broken_clusters(press.span, text, layout)
 }
 
@@ -168,6 +181,10 @@ spec fn are_in_one_char(first: Int, last: Int, text: Str) -> Bool {
 
 pub spec fn is_in_any(byte: Int, spans: [Span]) -> Bool {
   any span in spans { span.start <= byte < span.end }
+}
+
+spec fn is_in_or_beside_any(byte: Int, spans: [Span]) -> Bool {
+  any span in spans { span.start < span.end and span.start - 1 <= byte <= span.end }
 }
 
 pub spec fn bytes_of(char: Char) -> [u8] { "{char}".bytes }

@@ -60,15 +60,18 @@ test "just the graphemes that can be typed whole have presses" (
 }
 
 test "protected spans may be nested, overlapping, empty or out of order" {
-  expect open_chars("abcdefghij", [(8, 10), (1, 5), (2, 3), (4, 6), (7, 7)]) == "agh"
+  expect open_chars("abcdefghijklm", [(11, 13), (2, 6), (3, 4), (5, 7), (9, 9)]) == "aij"
 }
 
 type Offset = Size where it <= 9
 
-test "exactly the unprotected characters have presses" (protected: List<(Offset, Offset)>) {
+test "exactly the characters outside the spans and their margins have presses" (
+  protected: List<(Offset, Offset)>,
+) {
   text = "012345678"
   open = open_chars(text, protected.map(((start, end)) => (Size(start), Size(end))))
   for at in 0..text.size {
-    expect open.has(text[at]) == protected.all(((start, end)) => at < start or end <= at)
+    expect open.has(text[at])
+      == protected.all(((start, end)) => end <= start or at < start - 1 or end + 1 <= at)
   }
 }

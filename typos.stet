@@ -58,6 +58,9 @@ RequestError is Shown {
 
 // Types `text` with `budget` slips, or fewer if no eligible place remains.
 //
+// No slip is made in a `protected` span, or in the code point on either side of one that isn't
+// empty.
+//
 // Each slip uses one of `numbers`, which can be any numbers at all. The same arguments always give
 // the same result, and a larger budget keeps the slips of a smaller one.
 pub fn mistype(

@@ -341,6 +341,71 @@ test "a protected letter doesn't gain a vowel mark" {
   expect mistype(text, thai(), 1, [2], [Span { start: 0, end: 3 }]).text == text
 }
 
+test "what has no place outside its margins comes back unchanged" (random: List<u64>) {
+  (text, layout, word) = each(("$100", qwerty, "100"), ("\u{e01}\u{e32}", thai(), "\u{e01}"))
+  expect mistype(text, layout, random.size, random, occurrences(text, word))
+    == Mistyped { text, slips: [] }
+}
+
+test "the word beyond a margin still slips" (first: u64, others: List<u64>) {
+  text = "KG-79 with"
+  slips = mistype(text, qwerty, 1 + others.size, [first] + others, occurrences(text, "KG-79")).slips
+  expect not slips.is_empty() and slips.all(slip => slip.span.start >= "KG-79 ".size)
+}
+
+test "a margin is one code point on each side, whatever its size" (random: [u64; 5]) {
+  (text, layout, word, typed) =
+    each(("a Zoe b", qwerty, "Zoe", " Zoe "), ("aé1éb", azerty, "1", "é1é"))
+
+  mistyped = mistype(text, layout, 5, random, occurrences(text, word), Mix.only([:dropped_key]))
+  expect mistyped.text == typed
+  expect mistyped.slips.map(slip => (slip.span.start, slip.span.end)) == [(0, 1), (6, 7)]
+}
+
+test "a margin is a code point, even if that's untypable or only part of what a reader sees" {
+  drops = Mix.only([:dropped_key])
+  expect mistype("a🙂X\nb", qwerty, 2, [1, 2], [Span { start: 5, end: 6 }], drops).text == "🙂X\n"
+
+  text = "\u{e01}\u{e34}\u{e32}"
+  expect mistype(text, thai(), 2, [1, 2], [Span { start: 6, end: 9 }], drops).text == text[3..]
+}
+
+test "spans that meet have no wider a margin, and an empty one has none" {
+  drops = Mix.only([:dropped_key])
+  empty = Span { start: 4, end: 4 }
+  spans = [Span { start: 0, end: 1 }, Span { start: 1, end: 2 }, empty]
+  var typed = Set<Text>()
+  for from in numbers(50) {
+    random = numbers(5, from * 5)
+    typed.add(mistype("abcde", qwerty, 5, random, spans, drops).text)
+    expect mistype("abcde", qwerty, 5, random, [empty], drops)
+      == mistype("abcde", qwerty, 5, random, [], drops)
+  }
+
+  expect typed.keys().sorted() == ["abcd", "abce"]
+}
+
+type Position = Size where it <= 12
+
+test "every character slips but those in a span or beside one" (ends: List<(Position, Position)>) {
+  keys = "aé\u{e01}🙂"
+  layout = Layout.new([Row { indent: 0, left_hand_keys: 0, plain: keys, shifted: "    " }])
+  text = keys.repeat(3)
+  ranges = ends.map(((a, b)) => (min(a, b), max(a, b)))
+  protected = ranges.map(((from, to)) => {
+    Span { start: text.first_chars(from).size, end: text.first_chars(to).size }
+  })
+
+  var expected = ""
+  for at, char in text.char_list() {
+    is_kept = ranges.any(((from, to)) => from < to and from - 1 <= at <= to)
+    expected.add(if is_kept { "{char}" } else { "{char}{char}" })
+  }
+
+  repeats = Mix.only([:repeated_key])
+  expect mistype(text, layout, 12, numbers(12), protected, repeats).text == expected
+}
+
 test "a long text with many overlapping spans is filled with slips and restored" {
   text = "The committee will look at a quick brown fox, OK? ".repeat(1000)
   protected = List.filled_by(10_000, at => Span { start: at, end: at + 10_000 })

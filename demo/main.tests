@@ -8,17 +8,17 @@ test "the demo prints its queries and their slips" {
   expect stdout.out.utf8_lossy().trim_end() == """
     The offee Grinder KG-79 with steel burrs
       dropped_key at 4: 'C' -> ''
-    The Coffee Grinbder KG-79 with steel bures
-      extra_key at 14: 'n' -> 'nb'
+    The Coffee Grinder KG-79 ewith steel bures
+      extra_key at 25: 'w' -> 'ew'
       neighboring_key at 39: 'r' -> 'e'
-    Yhe Coffee Grinde KG-79 with steelo burrs
+    Yhe Coffee Grindr KG-79 with steelo burrs
       mirrored_key at 0: 'T' -> 'Y'
-      dropped_key at 17: 'r' -> ''
+      dropped_key at 16: 'e' -> ''
       extra_key at 34: 'l' -> 'lo'
-    The coffe GGrnder KG-79 with steel burrs
+    Th coffee  Ginder KG-79 with steel burrs
+      dropped_key at 2: 'e' -> ''
       missed_shift at 4: 'C' -> 'c'
-      dropped_key at 9: 'e' -> ''
-      repeated_key at 11: 'G' -> 'GG'
-      dropped_key at 13: 'i' -> ''
+      repeated_key at 10: ' ' -> '  '
+      dropped_key at 12: 'r' -> ''
     """
 }

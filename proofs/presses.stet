@@ -36,3 +36,19 @@ pub proof fn presses_are_whole(press: Press, text: Str, layout: Layout) {
 
   utf8_match(text, bytes_of(press.stroke.char), press.span.start)
 }
+
+// Whole characters can't include part of a margin without the byte of it that's nearest its span.
+proof fn one_byte_is_margin_enough(span: Span, text: Str, protected: [Span]) {
+  require text.is_boundary(span.start) and text.is_boundary(span.end)
+  claim (is_clear_of(span, protected) and spares_margins(span, text, protected))
+    == every byte in span.start..span.end { not is_in_or_beside_any(byte, protected) }
+
+  prove every byte in span.start..span.end {
+    every other in protected {
+      if is_in_margin(byte, other, text) {
+        nearest = if byte < other.start { other.start - 1 } else { other.end }
+        span.start <= nearest < span.end and is_in_or_beside_any(nearest, protected)
+      }
+    }
+  }
+}

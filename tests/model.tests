@@ -35,11 +35,16 @@ fn unprotected(symbols: [Symbol]) -> List<Cell> {
   symbols.map(symbol => Cell { symbol, is_protected: false })
 }
 
+// The character on each side of a protected one is treated as protected too.
+fn is_off_limits(cells: [Cell], at: Int) -> Bool {
+  [at - 1, at, at + 1].any(near => cells.get(near)?.is_protected else false)
+}
+
 fn possible_slips(cells: [Cell]) -> List<Possible> {
   var all = List<Possible>()
   for first in 0..cells.size {
     for last in first..min(first + 3, cells.size) {
-      if cells[last].is_protected or cells[last].symbol.hand is none { break }
+      if is_off_limits(cells, last) or cells[last].symbol.hand is none { break }
       next = cells.get(last + 1)?.symbol.char else ""
       for (kind, typed) in slips_of(cells[first..last + 1].map(cell => cell.symbol), next) {
         all.push(Possible { kind, first, last, typed })
