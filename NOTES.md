@@ -1,9 +1,7 @@
 # Notes
 
 ## Open questions about the spec
-- **What are "swapped hands"?** It could mean that the two hands land in the wrong order ("the" becomes "teh"), or that the wrong hand makes the right movement ("kind" becomes "dind"). Both are made: the first is `swapped_hands`, and the second `mirrored_key`.
-- **May two slips cancel each other?** Dropping one "o" of "book" and repeating the other would be two slips that each change the text, and no typo. That's taken to be forbidden, so a few places aren't eligible that otherwise would be (rule 2).
-- **Must the slips be packed so that the budget fits?** "No eligible place remains" is read as "remains after the slips already made". Slips are drawn one at a time and never moved, so a swap can use up "he" where two smaller slips would have fitted. A budget of 3 on "the" falls short about half of the time.
+None.
 
 ## Rules that must always hold
 1. Undoing the recorded slips gives me my text back exactly.
@@ -18,6 +16,9 @@
 10. No input makes a call panic or run forever.
 
 ## Other rules
+- Both kinds of "swapped hands" are made. In `swapped_hands` the two hands land in the wrong order ("the" becomes "teh"), and in `mirrored_key` the wrong hand makes the right movement ("kind" becomes "dind").
+- Slips never cancel each other, as dropping one "o" of "book" and repeating the other would. So a few places aren't eligible that otherwise would be (rule 2).
+- Slips aren't packed to fit the budget. They're drawn one at a time and never moved, and "no eligible place remains" means beside those already made (rule 5). So a swap can use up "he" where two smaller slips would have fitted, and a budget of 3 on "the" falls short about half of the time.
 - What the layout has no key for passes through unchanged, and no slip reaches across it. In the built-in layouts, that includes line breaks, tabs and anything that needs a dead key or AltGr.
 - A letter with a combining mark, or a digit inside an emoji, is left alone unless the layout has a key for every part of it. Text isn't normalized.
 - Protected spans may overlap and come in any order. One that's refused is named as I gave it, without its margin.
