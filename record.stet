@@ -128,11 +128,14 @@ pub fn undo(mistyped: Mistyped, picks: [Slip]) -> Mistyped fails Mismatch | Pick
   for at, slip in mistyped.slips {
     spec undone = among(mistyped.slips[..at], picks)
 
+    // The output is right as far as the end of the slip before.
     invariant done == typed_end_before(mistyped.slips, at) and mistyped.text.is_boundary(done)
     invariant typed_end_before(undone, undone.size) <= done
     invariant output.bytes
       == put_right_so_far(mistyped.text, undone)
         + between(mistyped.text, typed_end_before(undone, undone.size), done)
+
+    // The slips that are kept so far explain the output, if the record was exact to begin with.
     invariant are_same_slips(slips, other_than(mistyped.slips[..at], picks))
     invariant every original: Str {
       if explains(mistyped.slips, original, mistyped.text) {
@@ -192,6 +195,7 @@ fn mark_picks(slips: [Slip], picks: [Slip]) -> List<Bool> fails PickError {
     result.size == slips.size and every at, slip in slips { result[at] == is_one_of(slip, picks) }
   }
 
+  // No two slips start at the same byte, so a pick can only be the one that starts where it does.
   var by_start = Map<Size, Size>()
   for at, slip in slips {
     invariant every i in 0..at { by_start.get(slips[i].span.start) == i }
@@ -202,7 +206,6 @@ fn mark_picks(slips: [Slip], picks: [Slip]) -> List<Bool> fails PickError {
 
   var is_picked = List.filled(slips.size, false)
   for index, pick in picks {
-    invariant are_picked_from(picks[..index], slips)
     invariant every at, slip in slips { is_picked[at] == is_one_of(slip, picks[..index]) }
 
     at = by_start.get(pick.span.start) else fail PickError.unknown_pick(index)

@@ -49,8 +49,6 @@ proof fn one_more(slips: [Slip], picked: [Slip], at: Int) {
   } else {
     left == were_left + [slips[at]] and left[..left.size - 1] == were_left and undone == were_undone
   }
-
-  prove slips[..at + 1] == slips[..at] + [slips[at]]
 }
 
 pub proof fn all_can_be_undone(slips: [Slip], original: Str, typed: Str) {
