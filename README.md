@@ -22,9 +22,9 @@ fn main() {
 }
 ```
 ```
-Swd the book to Zoe
-neighboring_key at 1: 'e' -> 'w'
-dropped_key at 2: 'n' -> ''
+Snd the book ti Zoe
+dropped_key at 1: 'e' -> ''
+neighboring_key at 15: 'o' -> 'i'
 Send the book to Zoe
 ```
 demo/main.stet is another example, which `stet build demo/main.stet -o tmp/demo` builds.
