@@ -8,17 +8,20 @@ None.
 2. Every slip changes my text, and slips never add up to no change.
 3. No two slips overlap.
 4. What I protect, and the character on each side of it, come out just as I gave them.
-5. I get as many slips as I asked for, and fewer only if no eligible place remains.
+5. From `mistype`, I get as many slips as I asked for, and fewer only if no eligible place remains.
 6. A neighboring-key slip uses a key that really touches the one I meant.
 7. Each slip's label says what really happened.
 8. However I order and group the undoing, each step leaves an exact record of just the remaining slips, and the last gives me my text back.
 9. A word that I protect is protected everywhere that it appears.
 10. No input makes a call panic or run forever.
+11. No two misspellings in a list are the same, and none is my own text or one that I said to avoid.
+12. I get as many misspellings as I asked for, and fewer only if no other exists.
+13. Each misspelling has exactly as many slips as I asked for, leaves what I protect alone, and undoes to my text.
 
 ## Other rules
 - Both kinds of "swapped hands" are made. In `swapped_hands` the two hands land in the wrong order ("the" becomes "teh"), and in `mirrored_key` the wrong hand makes the right movement ("kind" becomes "dind").
 - Slips never cancel each other, as dropping one "o" of "book" and repeating the other would. So a few places aren't eligible that otherwise would be (rule 2).
-- Slips aren't packed to fit the budget. They're drawn one at a time and never moved, and "no eligible place remains" means beside those already made (rule 5). So a swap can use up "he" where two smaller slips would have fitted, and a budget of 3 on "the" falls short about half of the time.
+- `mistype` doesn't pack slips to fit the budget. They're drawn one at a time and never moved, and "no eligible place remains" means beside those already made (rule 5). So a swap can use up "he" where two smaller slips would have fitted, and a budget of 3 on "the" falls short about half of the time.
 - What the layout has no key for passes through unchanged, and no slip reaches across it. In the built-in layouts, that includes line breaks, tabs and anything that needs a dead key or AltGr.
 - A letter with a combining mark, or a digit inside an emoji, is left alone unless the layout has a key for every part of it. Text isn't normalized.
 - Protected spans may overlap and come in any order. One that's refused is named as I gave it, without its margin.
@@ -31,3 +34,7 @@ None.
 - The numbers have to cover the whole budget, even if the text is too short to use them. Any beyond it are ignored.
 - A layout with two ways to type one character is refused. Blank out the one that isn't used.
 - `undo` checks the result's own slips before the picks, and names the first that's at fault, counting from 0.
+- In a list of misspellings, a set of slips is as likely as the product of the odds that each has as `mistype`'s only slip. A text that several sets type has the sum of their odds.
+- The first misspelling has the odds of `mistype`'s one slip, but isn't the one that `mistype` makes from the same number.
+- Avoiding a text only takes it out of the list. The others keep their order and their records.
+- `misspellings` checks the number of slips before the spans.
