@@ -8,7 +8,7 @@ import ./presses {
   Press, are_presses_of, is_clear_of, is_open, spares_broken_clusters, spares_margins,
 }
 import ./record { Kind, Planned, Span }
-import ./rules { can_happen, reach, stands_out, is_as_labeled }
+import ./rules { Outcome, can_happen, reach, stands_out, is_as_labeled }
 
 // A text that's ready to be typed. A slip's place is the index of the first press that it involves.
 pub data Job { text: Str, layout: read Layout, protected: [Span], presses: [Press], mix: Mix }
@@ -98,26 +98,53 @@ fn slip_at(job: Job, chosen: Chosen, kind: Kind, place: Size, edit rng: Rng) -> 
     slip.kind == kind and slip.span == span_at(job, kind, place) and is_sound(job, slip)
   }
 
+  span = try unbroken_span(job, kind, place)
+  if not chosen.has_room(kind, span) { return none }
+
+  outcomes = outcomes_at(job, kind, place)
+  if outcomes.is_empty() { return none }
+  at = pick(outcomes.map(outcome => outcome.weight), edit rng)
+  Planned { kind, span, typed: outcomes[at].typed }
+}
+
+// Returns the bytes that a slip of this kind would cover here, unless its presses run out or have a
+// gap between them.
+pub fn unbroken_span(job: Job, kind: Kind, place: Size) -> Span? {
+  proved require is_ready(job)
+  claim (result is not none) == is_unbroken(job, kind, place)
+  claim if result is some(span) {
+    span == span_at(job, kind, place) and span.start < span.end <= job.text.size
+  }
+
   if place > job.presses.size - kind.keystrokes { return none }
   run = job.presses[place..place + kind.keystrokes]
   for i in 1..run.size {
     if run[i - 1].span.end != run[i].span.start { return none }
   }
 
+  Span { start: run[0].span.start, end: run[run.size - 1].span.end }
+}
+
+// Returns all that a slip of this kind could type here.
+pub fn outcomes_at(job: Job, kind: Kind, place: Size) -> List<Outcome> {
+  proved require is_ready(job) and job.mix.weight(kind) > 0 and is_unbroken(job, kind, place)
+  claim result.is_empty() == not is_eligible(job, kind, place, [])
+  claim every outcome in result {
+    outcome.weight > 0
+      and is_sound(job, Planned { kind, span: span_at(job, kind, place), typed: outcome.typed })
+  }
+
+  run = job.presses[place..place + kind.keystrokes]
   span = Span { start: run[0].span.start, end: run[run.size - 1].span.end }
   proof presses.presses_are_whole(run[0], job.text, job.layout)
   proof presses.presses_are_whole(run[run.size - 1], job.text, job.layout)
-  if not chosen.has_room(kind, span) { return none }
 
   meant = run.map(press => press.stroke)
   prove rules.spelling(meant) == job.text.bytes[span.start..span.end] by {
     rules.short_spellings(meant)
   }
 
-  outcomes = rules.outcomes(kind, meant, job.text.bytes[span.end..], job.layout)
-  if outcomes.is_empty() { return none }
-  at = pick(outcomes.map(outcome => outcome.weight), edit rng)
-  Planned { kind, span, typed: outcomes[at].typed }
+  rules.outcomes(kind, meant, job.text.bytes[span.end..], job.layout)
 }
 
 // Returns a position in `weights`, each as likely as its share of their total. `Rng.weighted` picks
@@ -158,17 +185,23 @@ fn Chosen.add(edit self, take slip: Planned) {
 
 // A slip of this kind is wanted, could happen at this place, and has room beside the others.
 pub spec fn is_eligible(job: Job, kind: Kind, place: Size, slips: [Planned]) -> Bool {
-  if job.mix.weight(kind) == 0 or place + kind.keystrokes > job.presses.size { return false }
+  if job.mix.weight(kind) == 0 or not is_unbroken(job, kind, place) { return false }
 
   run = job.presses[place..place + kind.keystrokes]
   span = span_at(job, kind, place)
-  (every i in 1..run.size { run[i - 1].span.end == run[i].span.start })
-    and span.end <= job.text.size
+  span.end <= job.text.size
     and can_happen(kind, run.map(press => press.stroke), job.text.bytes[span.end..], job.layout)
     and has_room(kind, span, slips)
 }
 
-spec fn span_at(job: Job, kind: Kind, place: Size) -> Span {
+pub spec fn is_unbroken(job: Job, kind: Kind, place: Size) -> Bool {
+  if place + kind.keystrokes > job.presses.size { return false }
+
+  run = job.presses[place..place + kind.keystrokes]
+  every i in 1..run.size { run[i - 1].span.end == run[i].span.start }
+}
+
+pub spec fn span_at(job: Job, kind: Kind, place: Size) -> Span {
   require place + kind.keystrokes <= job.presses.size
 
   last = place + kind.keystrokes - 1
