@@ -138,6 +138,15 @@ pub fn Layout.neighbors(self, stroke: Keystroke) -> List<Keystroke> {
   })
 }
 
+// Says whether `neighbors` would return any.
+internal fn Layout.has_neighbor(self, stroke: Keystroke) -> Bool {
+  claim result == any other in @keystrokes { is_neighbor(stroke, other) }
+
+  @keystrokes.any(other => {
+    other.is_shifted == stroke.is_shifted and shared_edge(stroke.key, other.key) > 0
+  })
+}
+
 // Returns what the other hand would type by making the same movement.
 pub fn Layout.mirror(self, stroke: Keystroke) -> Keystroke? {
   claim (result is none) == every other in @keystrokes { not is_mirror(stroke, other) }

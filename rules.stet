@@ -55,6 +55,16 @@ pub fn outcomes(kind: Kind, meant: [Keystroke], rest: [u8], layout: Layout) -> L
   }
 }
 
+// Says whether `outcomes` would return any, without listing a key's neighbors, which is slow.
+pub fn has_outcomes(kind: Kind, meant: [Keystroke], rest: [u8], layout: Layout) -> Bool {
+  require meant.size == kind.keystrokes
+  proved require every stroke in meant { layout.keystrokes.has(stroke) }
+  claim result == can_happen(kind, meant, rest, layout)
+
+  if kind is :neighboring_key | :extra_key { return layout.has_neighbor(meant[0]) }
+  not outcomes(kind, meant, rest, layout).is_empty()
+}
+
 // Returns the first byte at which a later slip may start. The character after a dropped one has to
 // be typed correctly, or a slip there could put the dropped one back.
 pub fn reach(kind: Kind, span: Span) -> Int {
