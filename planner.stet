@@ -149,7 +149,7 @@ pub fn outcomes_at(job: Job, kind: Kind, place: Size) -> List<Outcome> {
 
 // Returns a position in `weights`, each as likely as its share of their total. `Rng.weighted` picks
 // the same one, but doesn't claim that it always picks something.
-fn pick(weights: [Int], edit rng: Rng) -> Size {
+pub fn pick(weights: [Int], edit rng: Rng) -> Size {
   proved require not weights.is_empty() and every weight in weights { weight > 0 }
   claim result < weights.size
 

@@ -1,6 +1,7 @@
 // Adds believable typing mistakes to clean text, and keeps an exact record of each one.
 //
-// Call `mistype` to make the mistakes, and `undo` to take them out again. Every offset is in bytes.
+// Call `mistype` to make the mistakes, or `misspellings` for many different results at once, and
+// `undo` to take them out again. Every offset is in bytes.
 
 pub module
 
@@ -14,6 +15,7 @@ import ./layouts
 import ./mix
 import ./planner { Job }
 import ./presses { is_clear_of, is_plain, open_presses, spares_broken_clusters, spares_margins }
+import ./race
 import ./record {
   among, are_picked_from, are_same_slips, explains, is_one_of, other_than, with_slips,
 }
@@ -54,6 +56,13 @@ RequestError is Shown {
       :bad_span(span) => "bytes {span.start}..{span.end} aren't whole characters of the text"
     }
   }
+}
+
+// A misspelling was asked to have this many slips, which isn't from 1 to 5.
+pub data BadSlipCount { slips_each: Int }
+
+BadSlipCount is Shown {
+  fn text(self) -> Text { "a misspelling has from 1 to 5 slips, and not {@slips_each}" }
 }
 
 // Types `text` with `budget` slips, or fewer if no eligible place remains.
@@ -117,11 +126,7 @@ pub fn mistype(
   }
 
   if numbers.size < budget { fail :too_few_numbers }
-
-  // A span that doesn't fit was measured some other way, and so misses what it's meant to protect.
-  for span in protected {
-    if text.slice(span.start, span.end) is none { fail :bad_span(span) }
-  }
+  check_spans(protected, text)
 
   presses = open_presses(text, layout, protected)
   job = Job { text, layout, protected, presses, mix }
@@ -147,6 +152,36 @@ proof fn first_slip_shows(slips: [Slip], original: Str, typed: Str) {
   }
 
   claim (typed == original) == slips.is_empty()
+}
+
+// Returns `count` different misspellings of `text`, or all that there are if that's fewer. Each has
+// exactly `slips_each` slips, by the same rules as `mistype`, and none has a text that's in
+// `avoid`.
+//
+// The likelier ones tend to come first. `number` can be any number at all. The same arguments
+// always give the same list, and a larger `count` gives one that begins with it.
+pub fn misspellings(
+  text: Str,
+  layout: Layout,
+  slips_each: Int,
+  count: Size,
+  number: u64,
+  protected: [Span] = [],
+  mix: Mix = Mix {},
+  avoid: [Text] = [],
+) -> List<Mistyped> fails BadSlipCount | RequestError {
+  if not (1 <= slips_each <= 5) { fail BadSlipCount { slips_each } }
+  check_spans(protected, text)
+
+  job = Job { text, layout, protected, presses: open_presses(text, layout, protected), mix }
+  race.run(job, slips_each, count, number, avoid)
+}
+
+// A span that doesn't fit was measured some other way, and so misses what it's meant to protect.
+fn check_spans(spans: [Span], text: Str) fails RequestError {
+  for span in spans {
+    if text.slice(span.start, span.end) is none { fail :bad_span(span) }
+  }
 }
 
 // The span is inside the text, and cuts no character in two.

@@ -1,0 +1,107 @@
+// Draws different misspellings of a text, and tends to draw the likelier ones first.
+//
+// Every set of slips runs a race, and arrives after a random time that's shorter the better its
+// odds are. Those times are exponential, so the next to arrive is always drawn by its odds from the
+// sets that are left. The same goes for texts, each of which arrives with the first set that types
+// it.
+//
+// There are far too many sets to time one by one. But the first of a group arrives as a single set
+// with all of their odds would, so they wait in groups, and a group is only split when it's next.
+// The odds decide nothing but the order: every set is always in some group, however unlikely it is.
+
+import random { Rng }
+
+import ./odds { Odds }
+import ./planner { Job, is_ready, outcomes_at, pick }
+import ./record { Mistyped, Planned, carry_out }
+import ./sites { cutoffs, find_all, first_from }
+
+// What stays the same through a race.
+type Course { job: Job, slips_each: Size, odds: Odds, cutoffs: List<Size> }
+
+// The sets of slips that begin with `chosen`, and have their next slip at one of the sites
+// `from..to`. If `chosen` needs no more, it's the only set.
+type Group {
+  chosen: List<Planned>,
+  chosen_odds: F64,
+  from: Size,
+  to: Size,
+  // When the first of its sets arrives.
+  time: F64,
+}
+
+// Returns the first `count` texts to arrive that aren't in `avoid`, or all that there are.
+pub fn run(job: Job, slips_each: Size, count: Size, number: u64, avoid: [Text]) -> List<Mistyped> {
+  proved require is_ready(job)
+
+  sites = find_all(job)
+  odds = Odds.new(job, sites, slips_each)
+  course = Course { job, slips_each, odds, cutoffs: cutoffs(sites, slips_each) }
+
+  var waiting = Heap<Group>()
+  to = course.cutoffs[slips_each - 1]
+  if to > 0 {
+    waiting.push(Group { chosen: [], chosen_odds: 1.0, from: 0, to, time: 0.0 }, is_earlier)
+  }
+
+  var rng = random.new(number), seen = Set.of(avoid), found = List<Mistyped>()
+  while found.size < count {
+    group = waiting.pop(is_earlier) else break
+    if group.chosen.size < slips_each {
+      for part in take course.split(group, edit rng) { waiting.push(part, is_earlier) }
+    } else {
+      mistyped = carry_out(job.text, group.chosen)
+      if seen.add(mistyped.text) { found.push(mistyped) }
+    }
+  }
+
+  found
+}
+
+fn is_earlier(a: Group, b: Group) -> Bool { a.time < b.time }
+
+// Draws the site at which the group's first set has its next slip. The parts are the sets that have
+// theirs at that site, before it and after it.
+fn Course.split(self, group: Group, edit rng: Rng) -> List<Group> {
+  later = @slips_each - group.chosen.size - 1
+  at = @odds.pick(group.from, group.to, later, edit rng)
+
+  var parts = @extend(group, at, edit rng)
+  for (from, to) in [(group.from, at), (at + 1, group.to)] {
+    if from < to {
+      time = group.time + delay(group.chosen_odds * @odds.total(from, to, later), edit rng)
+      parts.push(Group { ..group, from, to, time })
+    }
+  }
+
+  parts
+}
+
+// Returns a group for each slip that can come next at this site. One of them, drawn by its weight,
+// has the set that arrives first.
+fn Course.extend(self, group: Group, at: Size, edit rng: Rng) -> List<Group> {
+  site = @odds.sites[at]
+  later = @slips_each - group.chosen.size - 1
+  from = first_from(@odds.sites, site.reach())
+  to = if later == 0 { from } else { @cutoffs[later - 1] }
+  if later > 0 and from >= to { return [] }
+
+  outcomes = outcomes_at(@job, site.kind, site.place)
+  first = pick(outcomes.map(outcome => outcome.weight), edit rng)
+  unit = @odds.share(site.kind) / outcomes.sum(outcome => F64(outcome.weight))
+
+  var parts = List<Group>()
+  for index, outcome in outcomes {
+    slip = Planned { kind: site.kind, span: site.span, typed: outcome.typed }
+    chosen_odds = group.chosen_odds * unit * F64(outcome.weight)
+    odds = chosen_odds * @odds.ahead[later][site.reach()]
+    time = if index == first { group.time } else { group.time + delay(odds, edit rng) }
+    parts.push(Group { chosen: group.chosen + [slip], chosen_odds, from, to, time })
+  }
+
+  parts
+}
+
+// Returns how much longer it takes for something with these odds to arrive. That doesn't depend on
+// how long it has waited already.
+fn delay(odds: F64, edit rng: Rng) -> F64 { -(1.0 - rng.float()).ln() / odds }

@@ -1,0 +1,106 @@
+// Lists of misspellings, as a caller sees them.
+
+import typos {
+  BadSlipCount, Mistyped, Mix, RequestError, Span, azerty, misspellings, occurrences, qwerty, undo,
+}
+
+const billion = 1_000_000_000
+const drops: Mix = Mix.only([:dropped_key])
+
+fn texts(list: [Mistyped]) -> List<Text> { list.map(mistyped => mistyped.text) }
+
+fn are_just(list: [Mistyped], expected: [Text]) -> Bool {
+  texts(list).sorted() == expected.sorted()
+}
+
+test "asking for more gives a longer list of different texts, up to all of them" (number: u64) {
+  twenty = misspellings("shoes", qwerty, 1, 20, number)
+  all = misspellings("shoes", qwerty, 1, billion, number)
+  expect twenty.size == 20 and all[..20] == twenty
+  expect all.size == 102 and Set.of(texts(all)).size == 102
+}
+
+test "texts to avoid are left out, whether or not they could come up" (number: u64) {
+  avoid: List<Text> = ["shoe", "shows", "shoe", "Shoe", "boots"]
+  all = misspellings("shoes", qwerty, 1, billion, number)
+  others = misspellings("shoes", qwerty, 1, billion, number, avoid: avoid)
+  expect others.size == 100 and others == all.filter(mistyped => not avoid.has(mistyped.text))
+  expect misspellings("shoes", qwerty, 1, billion, number, avoid: texts(all)).is_empty()
+}
+
+test "a longer query has hundreds with one slip, and thousands with two" {
+  (slips_each, count) = each((1, 351), (2, 57_919))
+  all = misspellings("wireless headphones", qwerty, slips_each, billion, 2027)
+  expect all.size == count and Set.of(texts(all)).size == count
+}
+
+test "a text that two kinds can type comes once" (number: u64) {
+  mix = Mix.only([:neighboring_key, :mirrored_key])
+  expect are_just(misspellings("g", qwerty, 1, 10, number, mix: mix), [
+    "t", "y", "f", "h", "v", "b",
+  ])
+}
+
+test "the character after a dropped key is typed correctly" (number: u64) {
+  expect are_just(misspellings("the", qwerty, 1, 10, number, mix: drops), ["he", "te", "th"])
+  expect are_just(misspellings("the", qwerty, 2, 10, number, mix: drops), ["h"])
+  expect misspellings("the", qwerty, 3, 10, number, mix: drops).is_empty()
+  expect are_just(misspellings("café", azerty, 2, 10, number, mix: drops), ["aé", "af", "cf"])
+}
+
+test "an early slip that takes up room doesn't lose a misspelling" (number: u64) {
+  mix = Mix.only([:swapped_hands, :repeated_key])
+  with_two = misspellings("the", qwerty, 2, 10, number, mix: mix)
+  expect are_just(with_two, ["htee", "tteh", "tthhe", "tthee", "thhee"])
+
+  with_three = misspellings("the", qwerty, 3, 10, number, mix: mix)
+  expect are_just(with_three, ["tthhee"])
+  [first, middle, last] = with_three[0].slips else panic("there should be three slips")
+  once = undo(with_three[0], [middle])
+  expect once.text == "tthee" and undo(once, [first, last]).text == "the"
+}
+
+test "protected spans and their margins are left alone" (number: u64) {
+  zoe = occurrences("a Zoe b", "Zoe")
+  expect are_just(misspellings("a Zoe b", qwerty, 1, 10, number, zoe, drops), [" Zoe b", "a Zoe "])
+  expect are_just(misspellings("a Zoe b", qwerty, 2, 10, number, zoe, drops), [" Zoe "])
+
+  slips_each = each(1..=5)
+  expect misspellings("$100", qwerty, slips_each, 10, number, occurrences("$100", "100")).is_empty()
+  expect misspellings("", qwerty, slips_each, 10, number).is_empty()
+}
+
+test "very unlikely misspellings are all there, after the likely ones" {
+  mix = Mix { ..Mix.only([:repeated_key]), dropped_key: 4_294_967_295 }
+  for number in 1..=100 {
+    list = misspellings("the", qwerty, 1, 10, u64(number), mix: mix)
+    expect are_just(list[..3], ["he", "te", "th"]) and are_just(list[3..], ["tthe", "thhe", "thee"])
+  }
+}
+
+test "the first misspelling has the odds that it has from mistype" {
+  firsts = List.filled_by(10_000, at => misspellings("shoes", qwerty, 1, 1, u64(at + 1))[0].text)
+  expect 350 <= firsts.count(text => text == "shoe") <= 510
+}
+
+test "asking for none gives an empty list" (number: u64) {
+  expect misspellings("shoes", qwerty, 1, 0, number).is_empty()
+}
+
+test "a bad number of slips is refused, however many misspellings are wanted" {
+  count = each(0, 10)
+  expect misspellings("shoes", qwerty, 0, count, 7) fails BadSlipCount { slips_each: 0 }
+  expect misspellings("shoes", qwerty, 6, count, 7) fails BadSlipCount { slips_each: 6 }
+  expect misspellings("shoes", qwerty, -1, count, 7) fails BadSlipCount { slips_each: -1 }
+  expect "{BadSlipCount { slips_each: 6 }}" == "a misspelling has from 1 to 5 slips, and not 6"
+}
+
+test "a span that cuts a character is refused, after the number of slips" {
+  spans = [Span { start: 0, end: 1 }, Span { start: 0, end: 4 }, Span { start: 0, end: 9 }]
+  expect misspellings("café", qwerty, 1, each(0, 10), 7, spans) fails RequestError.bad_span(Span {
+    start: 0,
+    end: 4,
+  })
+
+  expect misspellings("café", qwerty, 0, 10, 7, spans) fails BadSlipCount { .. }
+}
