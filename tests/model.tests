@@ -1,7 +1,7 @@
 // Checks the package against a plain list of every slip that README.md allows. The model takes its
 // keys from the table of real keyboards, and uses none of the package's geometry or rules.
 
-import typos { Kind, Mix, Span, mistype, undo }
+import typos { Kind, Mistyped, Mix, Span, misspellings, mistype, undo }
 
 import ./keyboards { Board, Symbol }
 
@@ -98,16 +98,17 @@ fn span_of(cells: [Cell], first: Int, last: Int) -> Span {
   Span { start: spelled(cells[..first]).size, end: spelled(cells[..last + 1]).size }
 }
 
-fn check_against_model(board: Board, cells: [Cell], kinds: [Kind], numbers: [u64]) {
-  text = spelled(cells)
+fn protected_spans(cells: [Cell]) -> List<Span> {
   var protected = List<Span>()
   for at, cell in cells {
     if cell.is_protected { protected.push(span_of(cells, at, at)) }
   }
 
-  mistyped = mistype(text, board.layout(), numbers.size, numbers, protected, Mix.only(kinds))
-  allowed = possible_slips(cells).filter(slip => kinds.has(slip.kind))
+  protected
+}
 
+// Returns the result's slips as the model has them.
+fn check_result(mistyped: Mistyped, cells: [Cell], allowed: [Possible]) -> List<Possible> {
   // Each slip is one that's allowed, and they're in order with room between them.
   made = mistyped.slips.filter_map(slip => {
     allowed
@@ -118,16 +119,10 @@ fn check_against_model(board: Board, cells: [Cell], kinds: [Kind], numbers: [u64
       .map(other => copy other)
   })
 
-  expect made.size == mistyped.slips.size and made.size <= numbers.size
+  expect made.size == mistyped.slips.size
   for i in 1..made.size { expect fits_before(made[i - 1], made[i]) }
 
-  // The budget is met unless nothing else fits.
-  if made.size < numbers.size {
-    for other in allowed {
-      expect made.any(slip => not fits_before(slip, other) and not fits_before(other, slip))
-    }
-  }
-
+  text = spelled(cells)
   var typed = copy text
   for slip in reverse mistyped.slips {
     typed.replace_range(slip.span.start, slip.span.end, slip.typed)
@@ -138,6 +133,24 @@ fn check_against_model(board: Board, cells: [Cell], kinds: [Kind], numbers: [u64
   // It takes every one of the slips to restore the text.
   for count in 0..=made.size {
     expect (undo(mistyped, mistyped.slips[..count]).text == text) == (count == made.size)
+  }
+
+  made
+}
+
+fn check_against_model(board: Board, cells: [Cell], kinds: [Kind], numbers: [u64]) {
+  text = spelled(cells)
+  protected = protected_spans(cells)
+  mistyped = mistype(text, board.layout(), numbers.size, numbers, protected, Mix.only(kinds))
+  allowed = possible_slips(cells).filter(slip => kinds.has(slip.kind))
+  made = check_result(mistyped, cells, allowed)
+  expect made.size <= numbers.size
+
+  // The budget is met unless nothing else fits.
+  if made.size < numbers.size {
+    for other in allowed {
+      expect made.any(slip => not fits_before(slip, other) and not fits_before(other, slip))
+    }
   }
 }
 
@@ -197,4 +210,79 @@ test "any few keys of any layout agree with the model" (
 
   check_against_model(board, cells, Kind.all, numbers)
   check_against_model(board, unprotected(cells.map(cell => cell.symbol)), Kind.all, numbers)
+}
+
+// Returns what's typed after the slip `before`, by each way to make `count` more slips there.
+fn endings(cells: [Cell], allowed: [Possible], before: Possible?, count: Int) -> List<Text> {
+  from = if before is some(slip) { slip.last + 1 } else { 0 }
+  if count == 0 { return [spelled(cells[from..])] }
+
+  var all = List<Text>()
+  for slip in allowed {
+    if before is some(earlier) and not fits_before(earlier, slip) { continue }
+    start = spelled(cells[from..slip.first]) + slip.typed
+    for ending in endings(cells, allowed, slip, count - 1) { all.push(start + ending) }
+  }
+
+  all
+}
+
+fn check_list_against_model(board: Board, cells: [Cell], mix: Mix, slips_each: Int, number: u64) {
+  text = spelled(cells)
+  protected = protected_spans(cells)
+  list = misspellings(text, board.layout(), slips_each, 1_000_000_000, number, protected, mix)
+  allowed = possible_slips(cells).filter(slip => mix.weight(slip.kind) > 0)
+  expected = Set.of(endings(cells, allowed, none, slips_each)).keys()
+  expect list.map(mistyped => mistyped.text).sorted() == expected.sorted()
+  for mistyped in list {
+    expect check_result(mistyped, cells, allowed).size == slips_each
+  }
+
+  // A shorter list is the start of this one, without what's avoided.
+  half = list.size / 2
+  avoid = list[..half / 2].map(mistyped => mistyped.text)
+  expect misspellings(text, board.layout(), slips_each, half, number, protected, mix, avoid)
+    == list[half / 2..half / 2 + half]
+}
+
+fn us_cells(samples: [Sample]) -> List<Cell> {
+  unprotected(samples.map(sample => symbol_for(sample.char, known[Int(Board.us)])))
+}
+
+test "the misspellings of every text of two characters agree with the model" {
+  cells = us_cells([each(Sample.all), each(Sample.all)])
+  for slips_each in 1..=3 { check_list_against_model(:us, cells, Mix {}, slips_each, 1) }
+}
+
+test "the misspellings of a double letter agree with the model" {
+  check_list_against_model(:us, us_cells([:a, :s, :s]), Mix {}, each(1..=4), 1)
+}
+
+test "the misspellings of any few keys of any layout agree with the model" (
+  board: Board,
+  keys: [u16; 4],
+  choices: [Choice; 3],
+  mix: Mix,
+  number: u64,
+) {
+  symbols = known[Int(board)]
+  cells = unprotected(choices.map(choice => symbols[Int(keys[Int(choice)]) % symbols.size]))
+  for slips_each in 1..=2 {
+    check_list_against_model(board, cells, mix, slips_each, number)
+  }
+}
+
+// The other tests have the two kinds that stray, which would make these lists too long.
+test "misspellings with up to five slips agree with the model, however they're crowded" (
+  samples: [Sample; 7],
+  protected_at: u8,
+  weights: Mix,
+  number: u64,
+) {
+  var cells = us_cells(samples)
+  if protected_at < cells.size { cells[protected_at].is_protected = true }
+  mix = Mix { ..weights, neighboring_key: 0, extra_key: 0 }
+  for slips_each in 1..=5 {
+    check_list_against_model(:us, cells, mix, slips_each, number)
+  }
 }
