@@ -104,3 +104,48 @@ test "a span that cuts a character is refused, after the number of slips" {
 
   expect misspellings("café", qwerty, 0, 10, 7, spans) fails BadSlipCount { .. }
 }
+
+fn check_each(list: [Mistyped], text: Str, slips_each: Int) {
+  expect Set.of(texts(list)).size == list.size
+  for mistyped in list {
+    expect mistyped.slips.size == slips_each and mistyped.text != text
+    expect undo(mistyped, mistyped.slips) == Mistyped { text, slips: [] }
+  }
+}
+
+test "any request gives different texts that undo, and begins a longer list" (
+  start: Text,
+  mix: Mix,
+  number: u64,
+) {
+  text = start + "Größe, déjà"
+  slips_each = each(1..=5)
+  list = misspellings(text, azerty, slips_each, 30, number, mix: mix)
+  check_each(list, text, slips_each)
+  expect misspellings(text, azerty, slips_each, 9, number, mix: mix) == list.first_items(9)
+}
+
+const sentence = "The committee will look at a quick brown fox, OK? "
+
+test "a thousand misspellings of a record are found in good time" {
+  text = sentence.repeat(4)
+  list = misspellings(text, qwerty, 5, 1000, 1)
+  expect list.size == 1000
+  check_each(list, text, 5)
+}
+
+test "ten misspellings of a megabyte are found in good time" {
+  set_time_limit(120s)
+  text = sentence.repeat(20_000)
+  list = misspellings(text, qwerty, 5, 10, 1)
+  expect list.size == 10
+  check_each(list, text, 5)
+}
+
+// `mistype` would nearly always begin with a wrong double, and then have no room for four more.
+test "a heavy kind that leaves no room doesn't hold up the others" (number: u64) {
+  mix = Mix { ..Mix.only([:neighboring_key]), wrong_double: u32.max_value() }
+  list = misspellings("books", qwerty, 5, 10, number, mix: mix)
+  expect list.size == 10
+  check_each(list, "books", 5)
+}
