@@ -1,14 +1,17 @@
-// What it means that no eligible place remains. It's said of the text itself, so that it doesn't
-// depend on which presses the code found, or on how the planner keeps track of its room.
+// What it means that no eligible place remains, and what a misspelling is. Both are said of the
+// text itself, so that they don't depend on which presses the code found, or on how the planner
+// keeps track of its room.
 
 part proofs/eligibility
 
 import ./keyboard { Layout }
 import ./mix { Mix }
 import ./planner { Job, is_eligible }
-import ./presses { Press, are_presses_of, is_open, is_plain }
-import ./record { Kind, Planned, Slip, Span, follows }
-import ./rules { can_happen }
+import ./presses {
+  Press, are_presses_of, is_clear_of, is_open, is_plain, spares_broken_clusters, spares_margins,
+}
+import ./record { Kind, Mistyped, Planned, Slip, Span, explains, follows }
+import ./rules { can_happen, is_as_labeled, stands_out }
 
 pub spec fn no_place_remains(
   text: Str,
@@ -57,4 +60,34 @@ spec fn fits_among(made: [Slip], kind: Kind, run: [Press]) -> Bool {
 // A slip may start right where another ends, unless that one is a dropped key.
 pub spec fn may_follow(kind: Kind, end: Int, next_start: Int) -> Bool {
   end < next_start or end == next_start and kind != :dropped_key
+}
+
+// It's an exact record of just this many slips, which meet every rule that `mistype` claims of its
+// own.
+pub spec fn is_misspelling(
+  mistyped: Mistyped,
+  text: Str,
+  layout: Layout,
+  slips_each: Int,
+  protected: [Span],
+  mix: Mix,
+) -> Bool {
+  slips = mistyped.slips
+  slips.size == slips_each
+    and explains(slips, text, mistyped.text)
+    and (every slip in slips { is_allowed(slip, text, layout, protected, mix) })
+    and every i in 1..slips.size {
+      may_follow(slips[i - 1].kind, slips[i - 1].span.end, slips[i].span.start)
+    }
+}
+
+pub spec fn is_allowed(slip: Slip, text: Str, layout: Layout, protected: [Span], mix: Mix) -> Bool {
+  slip.span.end <= text.size
+    and slip.typed != slip.intended
+    and mix.weight(slip.kind) > 0
+    and is_clear_of(slip.span, protected)
+    and spares_margins(slip.span, text, protected)
+    and spares_broken_clusters(slip.span, text, layout)
+    and is_as_labeled(slip.kind, slip.intended, slip.typed, layout)
+    and stands_out(slip.intended, slip.typed, text.bytes[slip.span.end..], slip.kind)
 }

@@ -214,7 +214,7 @@ spec fn has_room(kind: Kind, span: Span, slips: [Planned]) -> Bool {
   }
 }
 
-spec fn comes_before(a: Planned, b: Planned) -> Bool { reach(a.kind, a.span) <= b.span.start }
+pub spec fn comes_before(a: Planned, b: Planned) -> Bool { reach(a.kind, a.span) <= b.span.start }
 
 pub spec fn is_ready(job: Job) -> Bool {
   are_presses_of(job.presses, job.text, job.layout)

@@ -11,13 +11,18 @@
 
 import random { Rng }
 
+import ./eligibility { is_misspelling }
 import ./odds { Odds }
-import ./planner { Job, is_ready, outcomes_at, pick }
+import ./planner { Job, comes_before, is_ready, is_sound, outcomes_at, pick }
 import ./record { Mistyped, Planned, carry_out }
-import ./sites { cutoffs, find_all, first_from }
+import ./rules
+import ./sites { are_in_order, cutoffs, find_all, first_from, is_site }
 
 // What stays the same through a race.
 type Course { job: Job, slips_each: Size, odds: Odds, cutoffs: List<Size> }
+  claim is_ready(@job) and @odds.ahead.size == @slips_each == @cutoffs.size
+  claim are_in_order(@odds.sites) and every site in @odds.sites { is_site(site, @job) }
+  claim every cutoff in @cutoffs { cutoff <= @odds.sites.size }
 
 // The sets of slips that begin with `chosen`, and have their next slip at one of the sites
 // `from..to`. If `chosen` needs no more, it's the only set.
@@ -32,7 +37,12 @@ type Group {
 
 // Returns the first `count` texts to arrive that aren't in `avoid`, or all that there are.
 pub fn run(job: Job, slips_each: Size, count: Size, number: u64, avoid: [Text]) -> List<Mistyped> {
-  proved require is_ready(job)
+  proved require is_ready(job) and 1 <= slips_each <= 5
+  claim result.size <= count and are_different(result)
+  claim every mistyped in result {
+    is_misspelling(mistyped, job.text, job.layout, slips_each, job.protected, job.mix)
+      and not avoid.has(mistyped.text)
+  }
 
   sites = find_all(job)
   odds = Odds.new(job, sites, slips_each)
@@ -46,11 +56,20 @@ pub fn run(job: Job, slips_each: Size, count: Size, number: u64, avoid: [Text]) 
 
   var rng = random.new(number), seen = Set.of(avoid), found = List<Mistyped>()
   while found.size < count {
+    invariant every group in waiting.items() { course.allows(group) }
+    invariant found.size <= count and are_different(found)
+    invariant every text in avoid { seen.has(text) }
+    invariant every mistyped in found {
+      is_misspelling(mistyped, job.text, job.layout, slips_each, job.protected, job.mix)
+        and seen.has(mistyped.text)
+        and not avoid.has(mistyped.text)
+    }
+
     group = waiting.pop(is_earlier) else break
     if group.chosen.size < slips_each {
-      for part in take course.split(group, edit rng) { waiting.push(part, is_earlier) }
+      add_all(edit waiting, course.split(group, edit rng))
     } else {
-      mistyped = carry_out(job.text, group.chosen)
+      mistyped = course.finish(group)
       if seen.add(mistyped.text) { found.push(mistyped) }
     }
   }
@@ -58,11 +77,32 @@ pub fn run(job: Job, slips_each: Size, count: Size, number: u64, avoid: [Text]) 
   found
 }
 
+fn add_all(edit waiting: Heap<Group>, take groups: List<Group>) {
+  claim is_permutation(waiting.items(), (old waiting).items() + old groups)
+
+  for at, group in take groups {
+    invariant is_permutation(waiting.items(), (old waiting).items() + (old groups)[..at])
+
+    waiting.push(group, is_earlier)
+  }
+}
+
 fn is_earlier(a: Group, b: Group) -> Bool { a.time < b.time }
+
+// Types the text with a group's only set of slips.
+fn Course.finish(self, group: Group) -> Mistyped {
+  proved require @allows(group) and group.chosen.size == @slips_each
+  claim is_misspelling(result, @job.text, @job.layout, @slips_each, @job.protected, @job.mix)
+
+  carry_out(@job.text, group.chosen)
+}
 
 // Draws the site at which the group's first set has its next slip. The parts are the sets that have
 // theirs at that site, before it and after it.
 fn Course.split(self, group: Group, edit rng: Rng) -> List<Group> {
+  proved require @allows(group) and group.chosen.size < @slips_each
+  claim every part in result { @allows(part) }
+
   later = @slips_each - group.chosen.size - 1
   at = @odds.pick(group.from, group.to, later, edit rng)
 
@@ -80,6 +120,9 @@ fn Course.split(self, group: Group, edit rng: Rng) -> List<Group> {
 // Returns a group for each slip that can come next at this site. One of them, drawn by its weight,
 // has the set that arrives first.
 fn Course.extend(self, group: Group, at: Size, edit rng: Rng) -> List<Group> {
+  proved require @allows(group) and group.chosen.size < @slips_each and group.from <= at < group.to
+  claim every part in result { @allows(part) }
+
   site = @odds.sites[at]
   later = @slips_each - group.chosen.size - 1
   from = first_from(@odds.sites, site.reach())
@@ -105,3 +148,22 @@ fn Course.extend(self, group: Group, at: Size, edit rng: Rng) -> List<Group> {
 // Returns how much longer it takes for something with these odds to arrive. That doesn't depend on
 // how long it has waited already.
 fn delay(odds: F64, edit rng: Rng) -> F64 { -(1.0 - rng.float()).ln() / odds }
+
+// Its slips are sound and in order. Unless it has them all, it has sites for the next, after them.
+spec fn Course.allows(self, group: Group) -> Bool {
+  group.chosen.size <= @slips_each
+    and (every slip in group.chosen { is_sound(@job, slip) })
+    and (every i in 1..group.chosen.size { comes_before(group.chosen[i - 1], group.chosen[i]) })
+    and if group.chosen.size < @slips_each {
+      group.from < group.to <= @odds.sites.size
+        and if group.chosen.last() is some(last) {
+          rules.reach(last.kind, last.span) <= @odds.sites[group.from].span.start
+        }
+    }
+}
+
+spec fn are_different(list: [Mistyped]) -> Bool {
+  every j in 0..list.size {
+    every i in 0..j { list[i].text != list[j].text }
+  }
+}

@@ -9,7 +9,7 @@ part proofs/occurrences
 
 must only panic explicitly
 
-import ./eligibility { may_follow, no_place_remains }
+import ./eligibility { is_misspelling, may_follow, no_place_remains }
 import ./keyboard
 import ./layouts
 import ./mix
@@ -170,11 +170,41 @@ pub fn misspellings(
   mix: Mix = Mix {},
   avoid: [Text] = [],
 ) -> List<Mistyped> fails BadSlipCount | RequestError {
+  claim never panics
+  claim succeeds == (1 <= slips_each <= 5 and every span in protected { is_whole(span, text) })
+  claim if fails BadSlipCount { slips_each: named } {
+    named == slips_each and not (1 <= named <= 5)
+  }
+
+  claim never fails RequestError.too_few_numbers
+  claim if fails RequestError.bad_span(span) { protected.has(span) and not is_whole(span, text) }
+
+  claim if succeeds {
+    every mistyped in result {
+      is_misspelling(mistyped, text, layout, slips_each, protected, mix)
+        and mistyped.text != text
+        and not avoid.has(mistyped.text)
+    }
+  }
+
+  claim if succeeds {
+    every j in 0..result.size {
+      every i in 0..j { result[i].text != result[j].text }
+    }
+  }
+
+  claim if succeeds { result.size <= count }
+
   if not (1 <= slips_each <= 5) { fail BadSlipCount { slips_each } }
   check_spans(protected, text)
 
   job = Job { text, layout, protected, presses: open_presses(text, layout, protected), mix }
-  race.run(job, slips_each, count, number, avoid)
+  list = race.run(job, slips_each, count, number, avoid)
+  prove every mistyped in list { mistyped.text != text } by {
+    first_slip_shows(mistyped.slips, text, mistyped.text)
+  }
+
+  list
 }
 
 // A span that doesn't fit was measured some other way, and so misses what it's meant to protect.
@@ -331,6 +361,32 @@ pub proof fn undoing_restores_the_original(
 
   if mistype(text, layout, budget, numbers, protected, mix) returns mistyped {
     record.all_can_be_undone(mistyped.slips, text, mistyped.text)
+  }
+}
+
+// Each misspelling goes back to the text at once, and meets what
+// `each_undoing_leaves_an_exact_record` needs to take it there in steps.
+pub proof fn misspellings_undo_to_the_original(
+  text: Str,
+  layout: Layout,
+  slips_each: Int,
+  count: Size,
+  number: u64,
+  protected: [Span],
+  mix: Mix,
+  avoid: [Text],
+  at: Size,
+) {
+  claim if misspellings(
+    text, layout, slips_each, count, number, protected, mix, avoid,
+  ) returns list {
+    if list.get(at) is some(mistyped) { undo(mistyped, mistyped.slips).text == text }
+  }
+
+  if misspellings(text, layout, slips_each, count, number, protected, mix, avoid) returns list {
+    if list.get(at) is some(mistyped) {
+      record.all_can_be_undone(mistyped.slips, text, mistyped.text)
+    }
   }
 }
 
