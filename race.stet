@@ -65,7 +65,17 @@ pub fn run(job: Job, slips_each: Size, count: Size, number: u64, avoid: [Text]) 
         and not avoid.has(mistyped.text)
     }
 
-    group = waiting.pop(is_earlier) else break
+    // A split uses up a site for one slip, and only adds sites for the slip after it.
+    decreases (
+      untried(waiting.items(), 0),
+      untried(waiting.items(), 1),
+      untried(waiting.items(), 2),
+      untried(waiting.items(), 3),
+      untried(waiting.items(), 4),
+      waiting.size,
+    )
+
+    group = take_first(edit waiting) else break
     if group.chosen.size < slips_each {
       add_all(edit waiting, course.split(group, edit rng))
     } else {
@@ -77,8 +87,29 @@ pub fn run(job: Job, slips_each: Size, count: Size, number: u64, avoid: [Text]) 
   found
 }
 
+fn take_first(edit waiting: Heap<Group>) -> Group? {
+  spec before = (old waiting).items()
+  claim if result is some(group) {
+    is_permutation(waiting.items() + [group], before)
+  } else {
+    before.is_empty() and waiting.is_empty()
+  }
+
+  claim if result is some(group) {
+    every slip: Size {
+      untried(waiting.items(), slip) == untried(before, slip) - untried([group], slip)
+    }
+  }
+
+  waiting.pop(is_earlier)
+}
+
 fn add_all(edit waiting: Heap<Group>, take groups: List<Group>) {
   claim is_permutation(waiting.items(), (old waiting).items() + old groups)
+  claim every slip: Size {
+    untried(waiting.items(), slip)
+      == untried((old waiting).items(), slip) + untried(old groups, slip)
+  }
 
   for at, group in take groups {
     invariant is_permutation(waiting.items(), (old waiting).items() + (old groups)[..at])
@@ -102,6 +133,8 @@ fn Course.finish(self, group: Group) -> Mistyped {
 fn Course.split(self, group: Group, edit rng: Rng) -> List<Group> {
   proved require @allows(group) and group.chosen.size < @slips_each
   claim every part in result { @allows(part) }
+  claim every slip in 0..group.chosen.size { untried(result, slip) == 0 }
+  claim untried(result, group.chosen.size) < untried([group], group.chosen.size)
 
   later = @slips_each - group.chosen.size - 1
   at = @odds.pick(group.from, group.to, later, edit rng)
@@ -121,7 +154,7 @@ fn Course.split(self, group: Group, edit rng: Rng) -> List<Group> {
 // has the set that arrives first.
 fn Course.extend(self, group: Group, at: Size, edit rng: Rng) -> List<Group> {
   proved require @allows(group) and group.chosen.size < @slips_each and group.from <= at < group.to
-  claim every part in result { @allows(part) }
+  claim every part in result { @allows(part) and part.chosen.size == group.chosen.size + 1 }
 
   site = @odds.sites[at]
   later = @slips_each - group.chosen.size - 1
@@ -160,6 +193,13 @@ spec fn Course.allows(self, group: Group) -> Bool {
           rules.reach(last.kind, last.span) <= @odds.sites[group.from].span.start
         }
     }
+}
+
+// How many sites these groups have for the slip at this index, where that's their next.
+spec fn untried(groups: [Group], slip: Int) -> Int {
+  claim result >= 0
+
+  groups.sum(group => if group.chosen.size == slip { max(group.to - group.from, 0) } else { 0 })
 }
 
 spec fn are_different(list: [Mistyped]) -> Bool {

@@ -170,6 +170,7 @@ pub fn misspellings(
   mix: Mix = Mix {},
   avoid: [Text] = [],
 ) -> List<Mistyped> fails BadSlipCount | RequestError {
+  claim terminates
   claim never panics
   claim succeeds == (1 <= slips_each <= 5 and every span in protected { is_whole(span, text) })
   claim if fails BadSlipCount { slips_each: named } {
