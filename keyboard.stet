@@ -32,6 +32,8 @@ pub data Row {
 pub type Layout { pub readonly keystrokes: List<Keystroke> }
   // There's only one way to type each character.
   claim are_distinct(@keystrokes)
+  // No character has two mirrors, or two others on its key.
+  claim have_own_keys(@keystrokes)
 
 // Rows are counted from 0.
 pub type LayoutError = uneven_row(Int) | too_many_left_hand_keys(Int) | repeated_character(Char)
@@ -106,6 +108,7 @@ fn Row.key(self, row: Size, position: Size) -> Key {
 }
 
 fn Layout.add(edit self, stroke: Keystroke) fails LayoutError {
+  proved require stroke.char == ' ' or have_own_keys(@keystrokes + [stroke])
   claim fails == (stroke.char != ' ' and any other in old @keystrokes { other.char == stroke.char })
   claim if succeeds {
     @keystrokes == if stroke.char == ' ' { old @keystrokes } else { old @keystrokes + [stroke] }
@@ -151,6 +154,9 @@ internal fn Layout.has_neighbor(self, stroke: Keystroke) -> Bool {
 pub fn Layout.mirror(self, stroke: Keystroke) -> Keystroke? {
   claim (result is none) == every other in @keystrokes { not is_mirror(stroke, other) }
   claim if result is some(other) { @keystrokes.has(other) and is_mirror(stroke, other) }
+  claim every other in @keystrokes {
+    if @keystrokes.has(stroke) and is_mirror(stroke, other) { result == other }
+  }
 
   @keystrokes.first_where(other => {
     other.key.hand != stroke.key.hand
@@ -163,6 +169,9 @@ pub fn Layout.mirror(self, stroke: Keystroke) -> Keystroke? {
 pub fn Layout.flip_shift(self, stroke: Keystroke) -> Keystroke? {
   claim (result is none) == every other in @keystrokes { not differ_by_shift(stroke, other) }
   claim if result is some(other) { @keystrokes.has(other) and differ_by_shift(stroke, other) }
+  claim every other in @keystrokes {
+    if differ_by_shift(stroke, other) { result == other }
+  }
 
   @keystrokes.first_where(
     other => other.key == stroke.key and other.is_shifted != stroke.is_shifted
@@ -211,6 +220,18 @@ pub spec fn differ_by_shift(a: Keystroke, b: Keystroke) -> Bool {
 spec fn are_distinct(strokes: [Keystroke]) -> Bool {
   every a in strokes {
     every b in strokes { a.char != b.char or a == b }
+  }
+}
+
+// Two characters in the same row and column, with shift the same, are under the left hand and the
+// right.
+spec fn have_own_keys(strokes: [Keystroke]) -> Bool {
+  every a in strokes {
+    every b in strokes {
+      if a.key.row == b.key.row and a.key.column == b.key.column and a.is_shifted == b.is_shifted {
+        a == b or a.key.hand != b.key.hand and a.key.hand != :thumb and b.key.hand != :thumb
+      }
+    }
   }
 }
 

@@ -27,6 +27,14 @@ pub fn outcomes(kind: Kind, meant: [Keystroke], rest: [u8], layout: Layout) -> L
     cases kind
   }
 
+  claim every typed: Text {
+    if can_type(kind, meant, rest, layout, typed) {
+      any outcome in result { outcome.typed == typed }
+    }
+  } by {
+    cases kind
+  }
+
   proof short_spellings(meant)
   first = meant[0]
   match kind {
@@ -83,6 +91,11 @@ fn add_neighbor(meant: Keystroke, rest: [u8], layout: Layout) -> List<Outcome> {
   spec intended = bytes_of(meant.char)
   claim every outcome in result { stands_out(intended, outcome.typed, rest, :extra_key) }
   claim every outcome in result { is_as_labeled(:extra_key, intended, outcome.typed, layout) }
+  claim every typed: Text {
+    if can_type(:extra_key, [meant], rest, layout, typed) {
+      any outcome in result { outcome.typed == typed }
+    }
+  }
 
   neighbors = layout.neighbors(meant)
   before = neighbors.map(hit => {
@@ -101,6 +114,17 @@ fn add_neighbor(meant: Keystroke, rest: [u8], layout: Layout) -> List<Outcome> {
   // Each half is quick to prove by itself.
   prove every outcome in before { is_as_labeled(:extra_key, intended, outcome.typed, layout) }
   prove every outcome in after { is_as_labeled(:extra_key, intended, outcome.typed, layout) }
+
+  // Each neighbor is in the first half, and in the second unless it comes next.
+  prove every hit in neighbors {
+    any outcome in before { outcome.typed.bytes == bytes_of(hit.char) + intended }
+  }
+
+  prove every hit in neighbors {
+    bytes_of(hit.char).is_prefix_of(rest)
+      or any outcome in after { outcome.typed.bytes == intended + bytes_of(hit.char) }
+  }
+
   before + after
 }
 
@@ -140,6 +164,45 @@ pub spec fn can_happen(kind: Kind, meant: [Keystroke], rest: [u8], layout: Layou
     :missed_shift => first.is_shifted
       and any hit in layout.keystrokes { differ_by_shift(first, hit) }
     :dropped_key | :repeated_key => not bytes_of(first.char).is_prefix_of(rest)
+  }
+}
+
+// A slip of this kind can happen to these keystrokes, and this is one of the things that it types.
+pub spec fn can_type(
+  kind: Kind,
+  meant: [Keystroke],
+  rest: [u8],
+  layout: Layout,
+  typed: [u8],
+) -> Bool {
+  require meant.size == kind.keystrokes
+
+  strokes = layout.keystrokes
+  first = meant[0]
+  a = bytes_of(first.char)
+  can_happen(kind, meant, rest, layout) and match kind {
+    :neighboring_key => any hit in strokes {
+      is_neighbor(first, hit) and typed == bytes_of(hit.char)
+    }
+    :mirrored_key => any hit in strokes { is_mirror(first, hit) and typed == bytes_of(hit.char) }
+    :swapped_hands => typed == bytes_of(meant[1].char) + a
+    :wrong_double => {
+      b = bytes_of(meant[2].char)
+      typed == if meant[1].char == first.char { a + b + b } else { a + a + b }
+    }
+    :late_shift => any hit in strokes {
+      differ_by_shift(meant[1], hit) and typed == a + bytes_of(hit.char)
+    }
+    :missed_shift => any hit in strokes {
+      differ_by_shift(first, hit) and typed == bytes_of(hit.char)
+    }
+    :dropped_key => typed.is_empty()
+    :repeated_key => typed == a + a
+    :extra_key => any hit in strokes {
+      stray = bytes_of(hit.char)
+      is_neighbor(first, hit)
+        and (typed == stray + a or typed == a + stray and not stray.is_prefix_of(rest))
+    }
   }
 }
 
