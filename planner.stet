@@ -8,7 +8,7 @@ import ./presses {
   Press, are_presses_of, is_clear_of, is_open, spares_broken_clusters, spares_margins,
 }
 import ./record { Kind, Planned, Span }
-import ./rules { Outcome, can_happen, reach, stands_out, is_as_labeled }
+import ./rules { Outcome, can_happen, can_type, reach, stands_out, is_as_labeled }
 
 // A text that's ready to be typed. A slip's place is the index of the first press that it involves.
 pub data Job { text: Str, layout: read Layout, protected: [Span], presses: [Press], mix: Mix }
@@ -134,6 +134,12 @@ pub fn outcomes_at(job: Job, kind: Kind, place: Size) -> List<Outcome> {
       and is_sound(job, Planned { kind, span: span_at(job, kind, place), typed: outcome.typed })
   }
 
+  claim every typed: Text {
+    if can_type_at(job, kind, place, typed) {
+      any outcome in result { outcome.typed == typed }
+    }
+  }
+
   run = job.presses[place..place + kind.keystrokes]
   span = Span { start: run[0].span.start, end: run[run.size - 1].span.end }
   proof presses.presses_are_whole(run[0], job.text, job.layout)
@@ -192,6 +198,14 @@ pub spec fn is_eligible(job: Job, kind: Kind, place: Size, slips: [Planned]) -> 
   span.end <= job.text.size
     and can_happen(kind, run.map(press => press.stroke), job.text.bytes[span.end..], job.layout)
     and has_room(kind, span, slips)
+}
+
+// This is one of the things that a slip of this kind types at this place.
+pub spec fn can_type_at(job: Job, kind: Kind, place: Size, typed: [u8]) -> Bool {
+  if not is_eligible(job, kind, place, []) { return false }
+
+  meant = job.presses[place..place + kind.keystrokes].map(press => press.stroke)
+  can_type(kind, meant, job.text.bytes[span_at(job, kind, place).end..], job.layout, typed)
 }
 
 pub spec fn is_unbroken(job: Job, kind: Kind, place: Size) -> Bool {

@@ -1,8 +1,13 @@
 // Finds everywhere that one slip could be made in a text.
 
-import ./planner { Job, is_eligible, is_ready, span_at, unbroken_span }
-import ./record { Kind, Span }
-import ./rules
+part proofs/sites
+
+import ./eligibility { has_every_press, is_allowed }
+import ./keyboard { Keystroke, Layout, differ_by_shift }
+import ./presses { Press, bytes_of, is_open }
+import ./planner { Job, can_type_at, is_eligible, is_ready, span_at, unbroken_span }
+import ./record { Kind, Slip, Span }
+import ./rules { can_type, is_as_labeled, spelling, stands_out }
 
 // A kind of slip, and a place where it's eligible.
 pub data Site { kind: Kind, place: Size, span: Span }
@@ -11,14 +16,18 @@ pub data Site { kind: Kind, place: Size, span: Span }
 pub fn find_all(job: Job) -> List<Site> {
   proved require is_ready(job)
   claim every site in result { is_site(site, job) }
-  claim are_in_order(result)
+  claim are_in_order(result) and has_sites_before(result, job, job.presses.size)
 
   var sites = List<Site>()
   for place in 0..job.presses.size {
     invariant are_in_order(sites)
       and every site in sites { is_site(site, job) and site.place < place }
 
-    for kind in Kind.all {
+    invariant has_sites_before(sites, job, place)
+
+    for at, kind in Kind.all {
+      invariant has_sites_before(sites, job, place)
+      invariant every done in Kind.all[..at] { has_site(sites, job, done, place) }
       invariant are_in_order(sites)
         and every site in sites { is_site(site, job) and site.place <= place }
 
@@ -59,9 +68,12 @@ pub fn first_from(sites: [Site], byte: Int) -> Size {
 pub fn cutoffs(sites: [Site], slips_each: Size) -> List<Size> {
   proved require are_in_order(sites)
   claim result.size == slips_each and every cutoff in result { cutoff <= sites.size }
+  claim cut_off_no_set(result, sites)
 
   var cutoffs = List<Size>(), cutoff: Size = sites.size
   for _ in 0..slips_each {
+    invariant cut_off_no_set(cutoffs + [cutoff], sites)
+
     cutoffs.push(cutoff)
     last = sites.find_last_where(site => first_from(sites, site.reach()) < cutoff)
     cutoff = if last is some(at) { at + 1 } else { 0 }
@@ -79,5 +91,35 @@ pub spec fn is_site(site: Site, job: Job) -> Bool {
 pub spec fn are_in_order(sites: [Site]) -> Bool {
   every j in 0..sites.size {
     every i in 0..j { sites[i].span.start <= sites[j].span.start }
+  }
+}
+
+// The slip is one of those that can be made at the site.
+pub spec fn is_made_at(slip: Slip, site: Site, job: Job) -> Bool {
+  slip.kind == site.kind
+    and slip.span == site.span
+    and can_type_at(job, site.kind, site.place, slip.typed)
+}
+
+pub spec fn has_sites_before(sites: [Site], job: Job, end: Int) -> Bool {
+  every kind: Kind {
+    every place: Size { place >= end or has_site(sites, job, kind, place) }
+  }
+}
+
+spec fn has_site(sites: [Site], job: Job, kind: Kind, place: Size) -> Bool {
+  not is_eligible(job, kind, place, [])
+    or any site in sites { site.kind == kind and site.place == place }
+}
+
+// Any site will do for a last slip, and one that's followed by a site with room for `n` more has
+// room for `n + 1`.
+pub spec fn cut_off_no_set(cutoffs: [Size], sites: [Site]) -> Bool {
+  (cutoffs.is_empty() or cutoffs[0] == sites.size) and every n in 1..cutoffs.size {
+    every at, site in sites {
+      every next, later in sites {
+        if site.reach() <= later.span.start and next < cutoffs[n - 1] { at < cutoffs[n] }
+      }
+    }
   }
 }

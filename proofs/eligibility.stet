@@ -33,7 +33,7 @@ proof fn place_is_taken(job: Job, plan: [Planned], made: [Slip], kind: Kind, run
 }
 
 // Presses that meet in the text are next to each other in the list, since none is empty.
-proof fn run_is_a_slice(job: Job, run: [Press], place: Int, count: Int) {
+pub proof fn run_is_a_slice(job: Job, run: [Press], place: Int, count: Int) {
   require are_presses_of(job.presses, job.text, job.layout)
   require every press in run { job.presses.has(press) }
   require every i in 1..run.size { run[i - 1].span.end == run[i].span.start }
@@ -66,7 +66,7 @@ pub proof fn last_key_can_be_dropped(text: Str, layout: Layout, mix: Mix) {
   }
 }
 
-spec fn has_every_press(job: Job) -> Bool {
+pub spec fn has_every_press(job: Job) -> Bool {
   are_presses_of(job.presses, job.text, job.layout) and every press: Press {
     if is_open(press, job.text, job.layout, job.protected) { job.presses.has(press) }
   }
