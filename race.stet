@@ -9,20 +9,27 @@
 // with all of their odds would, so they wait in groups, and a group is only split when it's next.
 // The odds decide nothing but the order: every set is always in some group, however unlikely it is.
 
+part proofs/race
+
 import random { Rng }
 
-import ./eligibility { is_misspelling }
+import ./eligibility { has_every_press, is_misspelling }
 import ./odds { Odds }
 import ./planner { Job, comes_before, is_ready, is_sound, outcomes_at, pick }
-import ./record { Mistyped, Planned, carry_out }
+import ./record { Mistyped, Planned, Slip, carry_out, follows }
 import ./rules
-import ./sites { are_in_order, cutoffs, find_all, first_from, is_site }
+import ./sites {
+  are_in_order, cut_off_no_set, cutoffs, find_all, first_from, has_sites_before, is_made_at,
+  is_site,
+}
 
 // What stays the same through a race.
 type Course { job: Job, slips_each: Size, odds: Odds, cutoffs: List<Size> }
   claim is_ready(@job) and @odds.ahead.size == @slips_each == @cutoffs.size
   claim are_in_order(@odds.sites) and every site in @odds.sites { is_site(site, @job) }
   claim every cutoff in @cutoffs { cutoff <= @odds.sites.size }
+  claim has_every_press(@job) and has_sites_before(@odds.sites, @job, @job.presses.size)
+  claim cut_off_no_set(@cutoffs, @odds.sites)
 
 // The sets of slips that begin with `chosen`, and have their next slip at one of the sites
 // `from..to`. If `chosen` needs no more, it's the only set.
@@ -37,11 +44,19 @@ type Group {
 
 // Returns the first `count` texts to arrive that aren't in `avoid`, or all that there are.
 pub fn run(job: Job, slips_each: Size, count: Size, number: u64, avoid: [Text]) -> List<Mistyped> {
-  proved require is_ready(job) and 1 <= slips_each <= 5
+  proved require is_ready(job) and has_every_press(job) and 1 <= slips_each <= 5
   claim result.size <= count and are_different(result)
   claim every mistyped in result {
     is_misspelling(mistyped, job.text, job.layout, slips_each, job.protected, job.mix)
       and not avoid.has(mistyped.text)
+  }
+
+  claim if result.size < count {
+    every other: Mistyped {
+      if is_misspelling(other, job.text, job.layout, slips_each, job.protected, job.mix) {
+        avoid.has(other.text) or any mistyped in result { mistyped.text == other.text }
+      }
+    }
   }
 
   sites = find_all(job)
@@ -54,6 +69,12 @@ pub fn run(job: Job, slips_each: Size, count: Size, number: u64, avoid: [Text]) 
     waiting.push(Group { chosen: [], chosen_odds: 1.0, from: 0, to, time: 0.0 }, is_earlier)
   }
 
+  prove every other: Mistyped {
+    if course.has(other) { course.is_in_any(other, waiting.items()) }
+  } by {
+    is_before_its_cutoff(course, other, 0)
+  }
+
   var rng = random.new(number), seen = Set.of(avoid), found = List<Mistyped>()
   while found.size < count {
     invariant every group in waiting.items() { course.allows(group) }
@@ -63,6 +84,17 @@ pub fn run(job: Job, slips_each: Size, count: Size, number: u64, avoid: [Text]) 
       is_misspelling(mistyped, job.text, job.layout, slips_each, job.protected, job.mix)
         and seen.has(mistyped.text)
         and not avoid.has(mistyped.text)
+    }
+
+    // No misspelling is lost. Each is still waiting, or its text has been listed or avoided.
+    invariant every text in seen {
+      avoid.has(text) or any mistyped in found { mistyped.text == text }
+    }
+
+    invariant every other: Mistyped {
+      if course.has(other) {
+        seen.has(other.text) or course.is_in_any(other, waiting.items())
+      }
     }
 
     // A split uses up a site for one slip, and only adds sites for the slip after it.
@@ -124,8 +156,18 @@ fn is_earlier(a: Group, b: Group) -> Bool { a.time < b.time }
 fn Course.finish(self, group: Group) -> Mistyped {
   proved require @allows(group) and group.chosen.size == @slips_each
   claim is_misspelling(result, @job.text, @job.layout, @slips_each, @job.protected, @job.mix)
+  claim every other: Mistyped {
+    if @has(other) and @is_in(other, group) { other.text == result.text }
+  }
 
-  carry_out(@job.text, group.chosen)
+  mistyped = carry_out(@job.text, group.chosen)
+  prove every other: Mistyped {
+    if @has(other) and @is_in(other, group) { other.text == mistyped.text }
+  } by {
+    record.one_plan_types_one_text(@job.text, group.chosen, other, mistyped)
+  }
+
+  mistyped
 }
 
 // Draws the site at which the group's first set has its next slip. The parts are the sets that have
@@ -135,6 +177,9 @@ fn Course.split(self, group: Group, edit rng: Rng) -> List<Group> {
   claim every part in result { @allows(part) }
   claim every slip in 0..group.chosen.size { untried(result, slip) == 0 }
   claim untried(result, group.chosen.size) < untried([group], group.chosen.size)
+  claim every other: Mistyped {
+    if @has(other) and @is_in(other, group) { @is_in_any(other, result) }
+  }
 
   later = @slips_each - group.chosen.size - 1
   at = @odds.pick(group.from, group.to, later, edit rng)
@@ -156,10 +201,24 @@ fn Course.extend(self, group: Group, at: Size, edit rng: Rng) -> List<Group> {
   proved require @allows(group) and group.chosen.size < @slips_each and group.from <= at < group.to
   claim every part in result { @allows(part) and part.chosen.size == group.chosen.size + 1 }
 
+  claim every other: Mistyped {
+    if @has(other) and @goes_through(other, group.chosen, at) { @is_in_any(other, result) }
+  }
+
   site = @odds.sites[at]
   later = @slips_each - group.chosen.size - 1
   from = first_from(@odds.sites, site.reach())
   to = if later == 0 { from } else { @cutoffs[later - 1] }
+  prove every other: Mistyped {
+    if later > 0 and @has(other) and @goes_through(other, group.chosen, at) {
+      any next in from..to {
+        is_made_at(other.slips[group.chosen.size + 1], @odds.sites[next], @job)
+      }
+    }
+  } by {
+    is_before_its_cutoff(self, other, group.chosen.size + 1)
+  }
+
   if later > 0 and from >= to { return [] }
 
   outcomes = outcomes_at(@job, site.kind, site.place)
@@ -168,6 +227,13 @@ fn Course.extend(self, group: Group, at: Size, edit rng: Rng) -> List<Group> {
 
   var parts = List<Group>()
   for index, outcome in outcomes {
+    invariant parts.size == index and every i, part in parts {
+      part.from == from
+        and part.to == to
+        and part.chosen
+          == group.chosen + [Planned { kind: site.kind, span: site.span, typed: outcomes[i].typed }]
+    }
+
     slip = Planned { kind: site.kind, span: site.span, typed: outcome.typed }
     chosen_odds = group.chosen_odds * unit * F64(outcome.weight)
     odds = chosen_odds * @odds.ahead[later][site.reach()]
@@ -181,29 +247,3 @@ fn Course.extend(self, group: Group, at: Size, edit rng: Rng) -> List<Group> {
 // Returns how much longer it takes for something with these odds to arrive. That doesn't depend on
 // how long it has waited already.
 fn delay(odds: F64, edit rng: Rng) -> F64 { -(1.0 - rng.float()).ln() / odds }
-
-// Its slips are sound and in order. Unless it has them all, it has sites for the next, after them.
-spec fn Course.allows(self, group: Group) -> Bool {
-  group.chosen.size <= @slips_each
-    and (every slip in group.chosen { is_sound(@job, slip) })
-    and (every i in 1..group.chosen.size { comes_before(group.chosen[i - 1], group.chosen[i]) })
-    and if group.chosen.size < @slips_each {
-      group.from < group.to <= @odds.sites.size
-        and if group.chosen.last() is some(last) {
-          rules.reach(last.kind, last.span) <= @odds.sites[group.from].span.start
-        }
-    }
-}
-
-// How many sites these groups have for the slip at this index, where that's their next.
-spec fn untried(groups: [Group], slip: Int) -> Int {
-  claim result >= 0
-
-  groups.sum(group => if group.chosen.size == slip { max(group.to - group.from, 0) } else { 0 })
-}
-
-spec fn are_different(list: [Mistyped]) -> Bool {
-  every j in 0..list.size {
-    every i in 0..j { list[i].text != list[j].text }
-  }
-}

@@ -194,7 +194,15 @@ pub fn misspellings(
     }
   }
 
+  // There are as many as were asked for, unless no other exists.
   claim if succeeds { result.size <= count }
+  claim if succeeds and result.size < count {
+    every other: Mistyped {
+      if is_misspelling(other, text, layout, slips_each, protected, mix) {
+        avoid.has(other.text) or any mistyped in result { mistyped.text == other.text }
+      }
+    }
+  }
 
   if not (1 <= slips_each <= 5) { fail BadSlipCount { slips_each } }
   check_spans(protected, text)
@@ -387,6 +395,30 @@ pub proof fn misspellings_undo_to_the_original(
   if misspellings(text, layout, slips_each, count, number, protected, mix, avoid) returns list {
     if list.get(at) is some(mistyped) {
       record.all_can_be_undone(mistyped.slips, text, mistyped.text)
+    }
+  }
+}
+
+// Whatever `mistype` can make with its whole budget is in a full list, unless it's avoided. So this
+// would show if what's called a misspelling were too narrow.
+pub proof fn a_full_list_has_all_that_mistype_makes(
+  text: Str,
+  layout: Layout,
+  slips_each: Size,
+  count: Size,
+  number: u64,
+  numbers: [u64],
+  protected: [Span],
+  mix: Mix,
+  avoid: [Text],
+) {
+  claim if misspellings(
+    text, layout, slips_each, count, number, protected, mix, avoid,
+  ) returns list {
+    if mistype(text, layout, slips_each, numbers, protected, mix) returns made {
+      if list.size < count and made.slips.size == slips_each and not avoid.has(made.text) {
+        any mistyped in list { mistyped.text == made.text }
+      }
     }
   }
 }

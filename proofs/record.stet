@@ -1,4 +1,4 @@
-// Why undoing some of a text's slips leaves just the others.
+// Why undoing some of a text's slips leaves just the others, and why the slips settle the text.
 
 part of record
 
@@ -58,6 +58,36 @@ pub proof fn all_can_be_undone(slips: [Slip], original: Str, typed: Str) {
 
   any_can_be_undone(slips, original, typed, slips)
   filter_all(slips, slip => is_one_of(slip, slips))
+}
+
+pub proof fn one_plan_types_one_text(original: Str, plan: [Planned], a: Mistyped, b: Mistyped) {
+  require explains(a.slips, original, a.text) and explains(b.slips, original, b.text)
+  require a.slips.size == plan.size == b.slips.size
+  require every i, planned in plan {
+    follows(a.slips[i], planned) and follows(b.slips[i], planned)
+  }
+
+  claim a.text == b.text
+
+  type_alike_so_far(original, plan, a, b, plan.size)
+}
+
+proof fn type_alike_so_far(original: Str, plan: [Planned], a: Mistyped, b: Mistyped, count: Int) {
+  require explains(a.slips, original, a.text) and explains(b.slips, original, b.text)
+  require 0 <= count <= plan.size and a.slips.size == plan.size == b.slips.size
+  require every i, planned in plan {
+    follows(a.slips[i], planned) and follows(b.slips[i], planned)
+  }
+
+  decreases count
+  claim a.text.bytes[..typed_end_before(a.slips, count)]
+    == b.text.bytes[..typed_end_before(b.slips, count)]
+
+  if count > 0 {
+    type_alike_so_far(original, plan, a, b, count - 1)
+    prove is_accurate(a.slips, count - 1, original, a.text)
+      and is_accurate(b.slips, count - 1, original, b.text)
+  }
 }
 
 // The slips explain how the original, as far as `end`, became `typed`.
