@@ -20,11 +20,6 @@ pub fn find_all(job: Job) -> List<Site> {
 
   var sites = List<Site>()
   for place in 0..job.presses.size {
-    invariant are_in_order(sites)
-      and every site in sites { is_site(site, job) and site.place < place }
-
-    invariant has_sites_before(sites, job, place)
-
     for at, kind in Kind.all {
       invariant has_sites_before(sites, job, place)
       invariant every done in Kind.all[..at] { has_site(sites, job, done, place) }

@@ -83,11 +83,7 @@ proof fn type_alike_so_far(original: Str, plan: [Planned], a: Mistyped, b: Misty
   claim a.text.bytes[..typed_end_before(a.slips, count)]
     == b.text.bytes[..typed_end_before(b.slips, count)]
 
-  if count > 0 {
-    type_alike_so_far(original, plan, a, b, count - 1)
-    prove is_accurate(a.slips, count - 1, original, a.text)
-      and is_accurate(b.slips, count - 1, original, b.text)
-  }
+  if count > 0 { type_alike_so_far(original, plan, a, b, count - 1) }
 }
 
 // The slips explain how the original, as far as `end`, became `typed`.

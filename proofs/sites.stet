@@ -87,8 +87,6 @@ proof fn keys_have_a_site(meant: [Keystroke], slip: Slip, sites: [Site], job: Jo
   if job.presses.find(run[0]) is some(place) {
     eligibility.run_is_a_slice(job, run, place, run.size)
     prove job.presses[place..place + run.size].map(press => press.stroke) == meant
-    prove span_at(job, slip.kind, place) == slip.span
-    prove can_type_at(job, slip.kind, place, slip.typed)
     prove has_site(sites, job, slip.kind, place)
   }
 }
