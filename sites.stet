@@ -4,8 +4,8 @@ part proofs/sites
 
 import ./eligibility { has_every_press, is_allowed }
 import ./keyboard { Keystroke, Layout, differ_by_shift }
-import ./presses { Press, bytes_of, is_open }
 import ./planner { Job, can_type_at, is_eligible, is_ready, span_at, unbroken_span }
+import ./presses { Press, bytes_of, is_open }
 import ./record { Kind, Slip, Span }
 import ./rules { can_type, is_as_labeled, spelling, stands_out }
 
