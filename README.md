@@ -33,6 +33,7 @@ demo/main.stet is another example, which `stet build demo/main.stet -o tmp/demo`
 | Call | What it does |
 |-|-|
 | `mistype(text, layout, budget, numbers, protected = [], mix = Mix {})` | Returns the mistyped `text` and its `slips`, from left to right. There are fewer than `budget` only if no eligible place remains. It fails if there are fewer numbers than `budget`, or a protected span isn't whole characters of the text. |
+| `misspellings(text, layout, slips_each, count, number, protected = [], mix = Mix {}, avoid = [])` | Returns a list of `count` results with different texts, or all that there are. Each has exactly `slips_each` slips. |
 | `undo(mistyped, picks)` | Puts right the slips that you pick from a result, in any order. Returns a new result with just the other slips, which you can undo in turn. |
 | `occurrences(text, part)` | Returns the spans where `part` appears, for you to protect. |
 | `qwerty`, `dvorak`, `qwertz`, `azerty` | The US, US Dvorak, German and French layouts. |
@@ -43,6 +44,35 @@ A `Span { start, end }` counts **bytes**, and leaves out `end`. A `Slip` has its
 A protected span has a **margin**: the one code point just before it and the one just after it are left alone too, whatever they are. So with "100" protected, "$100" can't become "4100". The margin goes no further, however spans meet or overlap. An empty span protects nothing, and has no margin.
 
 The numbers can be any `u64`s, even 1, 2, 3 or 7, 7, 7. With the same numbers, a larger budget keeps the slips of a smaller one.
+
+## Many misspellings of one text
+To test a search box, ask for a set of them, and say which real queries to avoid:
+
+```stet
+real_queries: List<Text> = ["shoe", "shows"]
+for mistyped in typos.misspellings("shoes", typos.qwerty, 1, 4, 2027, avoid: real_queries) {
+  Console.print("{mistyped.text} ({mistyped.slips[0].kind.name})")
+}
+
+all = typos.misspellings("shoes", typos.qwerty, 1, 1_000_000_000, 2027, avoid: real_queries)
+Console.print("{all.size} in all")
+```
+```
+sheos (swapped_hands)
+shoed (neighboring_key)
+shoea (neighboring_key)
+shoel (mirrored_key)
+100 in all
+```
+
+Each is a whole result, by the same rules as `mistype`, and you can `undo` it. Texts are compared whole and byte for byte, with each other and with `avoid`. If different slips type the same text, it comes once, with one of their records. A list that's shorter than `count` has every misspelling that you didn't avoid, however unlikely.
+
+The likelier ones tend to come first, so a short list is a fair sample. With one slip, each text is drawn from those that are left, by the odds that it has from `mistype`. With several, a set of slips has the product of the odds that each has alone. The one random number can be any `u64`. If you only raise `count`, the longer list begins with the shorter one.
+
+| `misspellings` fails with | If, even when `count` is 0 |
+|-|-|
+| `BadSlipCount { slips_each }` | The number of slips isn't from 1 to 5. |
+| `RequestError.bad_span(span)` | That protected span isn't whole characters of the text, as with `mistype`. |
 
 ## Undoing in steps
 To find which slip broke your search, take them out one by one:
@@ -61,7 +91,7 @@ The remaining slips stay as they were, except that each `typed_start` is right f
 | `PickError.unknown_pick(index)` | That pick isn't one of this result's slips, as when it has been undone already. |
 | `PickError.repeated_pick(index)` | That pick is the same as an earlier one. |
 
-**Other edits by hand can't always be noticed,** since a result doesn't hold the original. `undo` can't tell if the text around the slips was changed, or a slip's `intended`, or if a slip was taken off the list. A dropped key matches anywhere in the text, since it typed nothing. So pass a result just as `mistype` or `undo` returned it.
+**Other edits by hand can't always be noticed,** since a result doesn't hold the original. `undo` can't tell if the text around the slips was changed, or a slip's `intended`, or if a slip was taken off the list. A dropped key matches anywhere in the text, since it typed nothing. So pass a result just as `mistype`, `misspellings` or `undo` returned it.
 
 ## The slips
 | Kind | Example | Where it's eligible | Weight |
@@ -78,7 +108,7 @@ The remaining slips stay as they were, except that each `typed_start` is right f
 
 A place isn't eligible if it's protected or in a margin, or part of another slip, or has a character that the layout can't type with one key and shift. The character after a dropped one is always typed correctly, so that slips can't cancel each other.
 
-Each slip's kind is drawn by weight from the kinds that still have a place, and then each of its places is as likely as any other. The weights are a judgment, and not measurements. To change them, pass `mix: typos.Mix { late_shift: 0, dropped_key: 40 }`, or `mix: typos.Mix.only([:neighboring_key])`.
+In `mistype`, each slip's kind is drawn by weight from the kinds that still have a place, and then each of its places is as likely as any other. The weights are a judgment, and not measurements. To change them, pass `mix: typos.Mix { late_shift: 0, dropped_key: 40 }`, or `mix: typos.Mix.only([:neighboring_key])`.
 
 ## A layout of your own
 Give the rows from the top. `indent` is in hundredths of a key, and a space stands for a gap or a key that types nothing. Keys are neighbors if they share some of an edge. The space bar is added for you, and has no neighbors.
@@ -93,7 +123,7 @@ keypad = typos.Layout.new([
 ```
 
 ## What's proved
-For every text, layout, budget, mix and list of numbers:
+Of `mistype` and `undo`, for every text, layout, budget, mix and list of numbers:
 - Undoing all of the recorded slips restores the original exactly. Undoing any that you pick succeeds, and gives the original with just the other slips in it.
 - Undoing in steps does the same, in any order and grouping. Each step lists just the remaining slips, from left to right, each where it says in the new text and otherwise as it was. When none remains, the text is the original.
 - Each slip is where it says in both texts, none overlap, and everything between them is unchanged. No slip starts right after a dropped key.
@@ -105,12 +135,18 @@ For every text, layout, budget, mix and list of numbers:
 - If you ask for a slip in printable ASCII that the layout can type, you get one, so long as the text isn't empty, nothing is protected and `dropped_key` has some weight.
 - `mistype` fails for just the two reasons above, and the fault that it names is a real one. `undo` fails for just the reasons in its table, and the slip or pick that it names has that fault.
 
+Of `misspellings`, for every request:
+- No two in a list have the same text, and none has your own text or one that you said to avoid.
+- Each is an exact record of just `slips_each` slips, and undoes to your text, at once or in steps. Its slips meet the rules above for what they type, where they are and what they leave alone.
+- There are never more than `count`, and fewer only if every text that those rules allow is in the list or avoided. That includes all that `mistype` can make with that many slips.
+- It fails for just the two reasons in its table, and the fault that it names is a real one.
+
 For every text and word, and every list of rows:
 - `occurrences` returns every place where the word appears, once each and from left to right, and nothing else. An empty word has none. `mistype` accepts those spans, and then no slip includes any of the word.
 - `Layout.new` gives each character the position, hand and shift that its row says, and adds nothing but the space bar. Two characters are neighbors just if shift is the same for both, and they're next to each other in a row, or less than a key apart in rows that follow each other. The space bar has no neighbors.
 - `Layout.new` refuses just a row with unequal numbers of plain and shifted characters, one that gives the left hand more keys than it has, and a character that comes twice.
 
-`mistype`, `undo`, `occurrences` and `Layout.new` always end, and never panic. Every index and sum in the package is proved to be in range.
+`mistype`, `misspellings`, `undo`, `occurrences` and `Layout.new` always end, and never panic. Every index and sum in the package is proved to be in range.
 
 The proofs stop here:
 - They assume that memory doesn't run out, and that Stet's own packages keep their claims.
@@ -120,11 +156,24 @@ The proofs stop here:
 These are only tested:
 - That the built-in layouts' rows are those of real keyboards. Every key of all four is checked, with its neighbors, hand, mirror and shift, against a table made from the X Keyboard Configuration database.
 - The odds, the default weights, that a larger budget keeps earlier slips, and that spare numbers are ignored.
+- The order of a list of misspellings, that a longer list begins with a shorter one, and how fast one is made.
 - That the slips left after an `undo` don't cancel each other.
 - That `undo` stays fast for a million picks, and `occurrences` for a long word that overlaps itself.
 - Which of several faults a refusal names, and its wording.
 
-Results are also compared with a separate, plain model, on every key of every built-in layout.
+Results are also compared with a separate, plain model, on every key of every built-in layout. So are whole lists of misspellings, for short texts.
 
 ## Speed
 A short query takes about a microsecond. A megabyte of text takes about 0.1 s and 150 MB of memory, or 2 s if every place is to slip, so pass a large corpus a record or a paragraph at a time. Undoing a million slips in one call takes about 0.1 s, or 0.3 s if the picks are shuffled. Each call of `undo` copies the text and the remaining slips, so pick many at once on a long text.
+
+A list of misspellings costs by how many come up, avoided or not, and by the length of the text. Asking for more than exist adds next to nothing.
+
+| Misspellings | Time | Memory |
+|-|-:|-:|
+| A thousand of a 200-character record, with five slips | 0.01 s | 13 MB |
+| All 57,919 of "wireless headphones", with two | 0.05 s | 25 MB |
+| Ten of a megabyte, with five | 0.7 s, and 0.025 s for each one more | 250 MB |
+| All 6 million of "wireless headphones", with three | 16 s | 3 GB |
+| A million of a 200-character record, with five | 12 s | 5 GB |
+
+Each slip multiplies how many there are, so only ask for them all with a short text or few slips.

@@ -93,3 +93,13 @@ test "the same arguments always give the same list" {
   expect list.map(mistyped => mistyped.text)
     == ["wirelwss headpjhones", "wirelss hradphones", "wireesx headphones"]
 }
+
+test "README.md's example gives what it shows" {
+  list = misspellings("shoes", qwerty, 1, 4, 2027, avoid: ["shoe", "shows"])
+  expect list.map(mistyped => "{mistyped.text} ({mistyped.slips[0].kind.name})") == [
+    "sheos (swapped_hands)",
+    "shoed (neighboring_key)",
+    "shoea (neighboring_key)",
+    "shoel (mirrored_key)",
+  ]
+}
