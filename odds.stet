@@ -66,7 +66,7 @@ fn Odds.starting_at(self, at: Size, later: Size) -> F64 {
 // Returns the total odds of the sets that have a slip at one of the sites `from..to`, and `later`
 // more after it.
 pub fn Odds.total(self, from: Size, to: Size, later: Size) -> F64 {
-  proved require to <= @sites.size and later < @ahead.size
+  require to <= @sites.size and later < @ahead.size
 
   var total = 0.0
   for at in from..to { total += @starting_at(at, later) }
@@ -75,7 +75,7 @@ pub fn Odds.total(self, from: Size, to: Size, later: Size) -> F64 {
 
 // Returns one of the sites `from..to`, each as likely as its share of their `total`.
 pub fn Odds.pick(self, from: Size, to: Size, later: Size, edit rng: Rng) -> Size {
-  proved require from < to <= @sites.size and later < @ahead.size
+  require from < to <= @sites.size and later < @ahead.size
   claim from <= result < to
 
   var left = rng.float() * @total(from, to, later)
