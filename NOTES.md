@@ -35,6 +35,6 @@ None.
 - A layout with two ways to type one character is refused. Blank out the one that isn't used.
 - `undo` checks the result's own slips before the picks, and names the first that's at fault, counting from 0.
 - In a list of misspellings, a set of slips is as likely as the product of the odds that each has as `mistype`'s only slip. A text that several sets type has the sum of their odds.
-- The first misspelling has the odds of `mistype`'s one slip, but isn't the one that `mistype` makes from the same number.
+- The first misspelling has the odds of `mistype`'s one slip, but needn't be the one that `mistype` makes from the same number.
 - Avoiding a text only takes it out of the list. The others keep their order and their records.
 - `misspellings` checks the number of slips before the spans.
