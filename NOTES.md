@@ -1,7 +1,7 @@
 # Notes
 
 ## Open questions about the spec
-None.
+- With case ignored, two slips that each change more than case can add up to only a change of case, as repeating the "O" of "Oops" and dropping the "o" would. The ticket doesn't say what to do. Rules 2 and 11 forbid it, so "the same character comes next" ignores case too, and "Oops" has the places that "oops" has. That also rules out a few harmless slips, such as the extra "R" in "FRr" for "Fr", just as "frr" is only ever a repeated key. Is that what you want?
 
 ## Rules that must always hold
 1. Undoing the recorded slips gives me my text back exactly.
@@ -17,6 +17,8 @@ None.
 11. No two misspellings in a list are the same, and none is my own text or one that I said to avoid.
 12. I get as many misspellings as I asked for, and fewer only if no other exists.
 13. Each misspelling has exactly as many slips as I asked for, leaves what I protect alone, and undoes to my text.
+14. With case ignored, texts that differ only in case are the same text in rules 2, 11 and 12. So no slip only changes case, nor do all of them together, and no text in a list differs only in case from another, from my own or from one that I avoid.
+15. Unless I ask to ignore case, every call gives just what it did before there was such a setting.
 
 ## Other rules
 - Both kinds of "swapped hands" are made. In `swapped_hands` the two hands land in the wrong order ("the" becomes "teh"), and in `mirrored_key` the wrong hand makes the right movement ("kind" becomes "dind").
@@ -26,7 +28,7 @@ None.
 - A letter with a combining mark, or a digit inside an emoji, is left alone unless the layout has a key for every part of it. Text isn't normalized.
 - Protected spans may overlap and come in any order. One that's refused is named as I gave it, without its margin.
 - Only protected spans have margins. A slip may be right beside something that the layout can't type.
-- `occurrences` matches bytes, so "Zoe" is found inside "Zoey", and not in "ZOE".
+- `occurrences` matches bytes, so "Zoe" is found inside "Zoey", and not in "ZOE", even where the other calls ignore case.
 - The character that "comes next" is the next code point, even if that's protected or has a combining mark. So the first "e" of "eé" can be dropped only if the "é" is one code point.
 - A capital is always typed with shift, and never with caps lock. Shift stays as it was for a neighboring, extra or mirrored key.
 - A likelier neighbor is one that shares more of an edge, is in the same row (twice as likely), or is a letter for a letter or a non-letter for a non-letter (eight times).
@@ -36,5 +38,6 @@ None.
 - `undo` checks the result's own slips before the picks, and names the first that's at fault, counting from 0.
 - In a list of misspellings, a set of slips is as likely as the product of the odds that each has as `mistype`'s only slip. A text that several sets type has the sum of their odds.
 - The first misspelling has the odds of `mistype`'s one slip, but needn't be the one that `mistype` makes from the same number.
+- With case ignored, a slip's other outcomes at a place share the odds of those that aren't eligible. Of the texts that count as the same, a list has the first that's drawn, and they have the sum of their odds.
 - Avoiding a text only takes it out of the list. The others keep their order and their records.
 - `misspellings` checks the number of slips before the spans.
