@@ -11,19 +11,20 @@ import ./presses {
   Press, are_presses_of, is_clear_of, is_open, is_plain, spares_broken_clusters, spares_margins,
 }
 import ./record { Kind, Mistyped, Planned, Slip, Span, explains, follows }
-import ./rules { can_happen, is_as_labeled, stands_out }
+import ./rules { can_happen, can_show_without_case, is_as_labeled, stands_out }
 
 pub spec fn no_place_remains(
   text: Str,
   layout: Layout,
   protected: [Span],
   mix: Mix,
+  ignore_case: Bool,
   made: [Slip],
 ) -> Bool {
   every kind: Kind {
     every run: List<Press> {
       mix.weight(kind) == 0
-        or not is_place_for(kind, run, text, layout, protected)
+        or not is_place_for(kind, run, text, layout, protected, ignore_case)
         or not fits_among(made, kind, run)
     }
   }
@@ -36,16 +37,16 @@ pub spec fn is_place_for(
   text: Str,
   layout: Layout,
   protected: [Span],
+  ignore_case: Bool,
 ) -> Bool {
-  run.size == kind.keystrokes
-    and (every press in run { is_open(press, text, layout, protected) })
-    and (every i in 1..run.size { run[i - 1].span.end == run[i].span.start })
-    and can_happen(
-      kind,
-      run.map(press => press.stroke),
-      text.bytes[run[run.size - 1].span.end..],
-      layout,
-    )
+  if run.size != kind.keystrokes { return false }
+  if any press in run { not is_open(press, text, layout, protected) } { return false }
+
+  meant = run.map(press => press.stroke)
+  rest = text.bytes[run[run.size - 1].span.end..]
+  (every i in 1..run.size { run[i - 1].span.end == run[i].span.start })
+    and can_happen(kind, meant, rest, layout)
+    and (not ignore_case or can_show_without_case(kind, meant, rest, layout))
 }
 
 spec fn fits_among(made: [Slip], kind: Kind, run: [Press]) -> Bool {

@@ -8,10 +8,20 @@ import ./presses {
   Press, are_presses_of, is_clear_of, is_open, spares_broken_clusters, spares_margins,
 }
 import ./record { Kind, Planned, Span }
-import ./rules { Outcome, can_happen, can_type, reach, stands_out, is_as_labeled }
+import ./rules {
+  Outcome, can_happen, can_show_without_case, can_type, reach, shows_without_case, spelling,
+  stands_out, stands_out_without_case, is_as_labeled,
+}
 
 // A text that's ready to be typed. A slip's place is the index of the first press that it involves.
-pub data Job { text: Str, layout: read Layout, protected: [Span], presses: [Press], mix: Mix }
+pub data Job {
+  text: Str,
+  layout: read Layout,
+  protected: [Span],
+  presses: [Press],
+  mix: Mix,
+  ignore_case: Bool = false,
+}
 
 // The slips chosen so far, and which bytes they've taken. There's one more byte than the text has,
 // since a slip may reach past its end.
@@ -146,11 +156,11 @@ pub fn outcomes_at(job: Job, kind: Kind, place: Size) -> List<Outcome> {
   proof presses.presses_are_whole(run[run.size - 1], job.text, job.layout)
 
   meant = run.map(press => press.stroke)
-  prove rules.spelling(meant) == job.text.bytes[span.start..span.end] by {
-    rules.short_spellings(meant)
-  }
+  prove spelling(meant) == job.text.bytes[span.start..span.end] by { rules.short_spellings(meant) }
 
-  rules.outcomes(kind, meant, job.text.bytes[span.end..], job.layout)
+  outcomes = rules.outcomes(kind, meant, job.text.bytes[span.end..], job.layout)
+  if not job.ignore_case { return outcomes }
+  outcomes.filter(outcome => shows_without_case(kind, span, outcome.typed, job.text))
 }
 
 // Returns a position in `weights`, each as likely as its share of their total. `Rng.weighted` picks
@@ -193,10 +203,12 @@ fn Chosen.add(edit self, take slip: Planned) {
 pub spec fn is_eligible(job: Job, kind: Kind, place: Size, slips: [Planned]) -> Bool {
   if job.mix.weight(kind) == 0 or not is_unbroken(job, kind, place) { return false }
 
-  run = job.presses[place..place + kind.keystrokes]
+  meant = job.presses[place..place + kind.keystrokes].map(press => press.stroke)
   span = span_at(job, kind, place)
   span.end <= job.text.size
-    and can_happen(kind, run.map(press => press.stroke), job.text.bytes[span.end..], job.layout)
+    and can_happen(kind, meant, job.text.bytes[span.end..], job.layout)
+    and (not job.ignore_case
+      or can_show_without_case(kind, meant, job.text.bytes[span.end..], job.layout))
     and has_room(kind, span, slips)
 }
 
@@ -205,7 +217,9 @@ pub spec fn can_type_at(job: Job, kind: Kind, place: Size, typed: [u8]) -> Bool 
   if not is_eligible(job, kind, place, []) { return false }
 
   meant = job.presses[place..place + kind.keystrokes].map(press => press.stroke)
-  can_type(kind, meant, job.text.bytes[span_at(job, kind, place).end..], job.layout, typed)
+  rest = job.text.bytes[span_at(job, kind, place).end..]
+  can_type(kind, meant, rest, job.layout, typed)
+    and (not job.ignore_case or stands_out_without_case(spelling(meant), typed, rest, kind))
 }
 
 pub spec fn is_unbroken(job: Job, kind: Kind, place: Size) -> Bool {
@@ -240,10 +254,12 @@ pub spec fn is_sound(job: Job, slip: Planned) -> Bool {
   if not (slip.span.start < slip.span.end <= job.text.size) { return false }
 
   intended = job.text.bytes[slip.span.start..slip.span.end]
+  rest = job.text.bytes[slip.span.end..]
   job.text.is_boundary(slip.span.start)
     and job.text.is_boundary(slip.span.end)
     and slip.typed.bytes != intended
-    and stands_out(intended, slip.typed, job.text.bytes[slip.span.end..], slip.kind)
+    and stands_out(intended, slip.typed, rest, slip.kind)
+    and (not job.ignore_case or stands_out_without_case(intended, slip.typed, rest, slip.kind))
     and job.mix.weight(slip.kind) > 0
     and is_clear_of(slip.span, job.protected)
     and spares_margins(slip.span, job.text, job.protected)

@@ -1,7 +1,8 @@
 // Where each kind of slip can happen, and what it types.
 
-import unicode
+import unicode { folded }
 
+import ./casing { starts_with_no_case }
 import ./keyboard { Keystroke, Layout, differ_by_shift, is_mirror, is_neighbor, shared_edge }
 import ./presses { bytes_of, no_char_begins_another }
 import ./record { Kind, Span }
@@ -71,6 +72,24 @@ pub fn has_outcomes(kind: Kind, meant: [Keystroke], rest: [u8], layout: Layout) 
 
   if kind is :neighboring_key | :extra_key { return layout.has_neighbor(meant[0]) }
   not outcomes(kind, meant, rest, layout).is_empty()
+}
+
+// Says whether a slip in this span of the text stands out even to someone who ignores case. One
+// that only changes case doesn't. Nor does one that drops or adds a letter before the same one in
+// another case, since a later slip could make up for it, as in "OOps" for "Oops".
+pub fn shows_without_case(kind: Kind, span: Span, typed: Str, text: Str) -> Bool {
+  proved require span.start <= span.end
+    and text.is_boundary(span.start)
+    and text.is_boundary(span.end)
+  claim result == stands_out_without_case(
+    text.bytes[span.start..span.end],
+    typed,
+    text.bytes[span.end..],
+    kind,
+  )
+
+  if kind is not :dropped_key { return not starts_with_no_case(text[span.start..], typed) }
+  not starts_with_no_case(text[span.end..], text[span.start..span.end])
 }
 
 // Returns the first byte at which a later slip may start. The character after a dropped one has to
@@ -212,6 +231,27 @@ pub spec fn stands_out(intended: [u8], typed: [u8], rest: [u8], kind: Kind) -> B
 
   is_one_char = every i in 1..intended.size { is_continuation_byte(intended, i) }
   typed.is_empty() and is_one_char and not intended.is_prefix_of(rest)
+}
+
+// The same goes for a reader who ignores case.
+pub spec fn stands_out_without_case(intended: [u8], typed: [u8], rest: [u8], kind: Kind) -> Bool {
+  if kind is :dropped_key { return not folded(intended).is_prefix_of(folded(rest)) }
+  not folded(typed).is_prefix_of(folded(intended) + folded(rest))
+}
+
+// A slip of this kind can type something here that stands out without case.
+pub spec fn can_show_without_case(
+  kind: Kind,
+  meant: [Keystroke],
+  rest: [u8],
+  layout: Layout,
+) -> Bool {
+  require meant.size == kind.keystrokes
+
+  any typed: Text {
+    can_type(kind, meant, rest, layout, typed)
+      and stands_out_without_case(spelling(meant), typed, rest, kind)
+  }
 }
 
 // What was typed is what a slip of this kind types, by keys that the layout has.

@@ -9,6 +9,7 @@ part proofs/occurrences
 
 must only panic explicitly
 
+import ./casing { are_same }
 import ./eligibility { is_misspelling, may_follow, no_place_remains }
 import ./keyboard
 import ./layouts
@@ -19,7 +20,7 @@ import ./race
 import ./record {
   among, are_picked_from, are_same_slips, explains, is_one_of, other_than, with_slips,
 }
-import ./rules { reach, stands_out, is_as_labeled }
+import ./rules { reach, stands_out, stands_out_without_case, is_as_labeled }
 
 pub type Hand = keyboard.Hand
 pub type Key = keyboard.Key
@@ -70,6 +71,8 @@ BadSlipCount is Shown {
 // No slip is made in a `protected` span, or in the code point on either side of one that isn't
 // empty.
 //
+// With `ignore_case`, no slip only changes case, and nor do all of them together.
+//
 // Each slip uses one of `numbers`, which can be any numbers at all. The same arguments always give
 // the same result, and a larger budget keeps the slips of a smaller one.
 pub fn mistype(
@@ -79,6 +82,7 @@ pub fn mistype(
   numbers: [u64],
   protected: [Span] = [],
   mix: Mix = Mix {},
+  ignore_case: Bool = false,
 ) -> Mistyped fails RequestError {
   claim terminates
   claim never panics
@@ -108,6 +112,10 @@ pub fn mistype(
   // The slips don't cancel each other.
   claim if succeeds { (result.text == text) == result.slips.is_empty() }
   claim if succeeds {
+    are_same(result.text, text, ignore_case) == result.slips.is_empty()
+  }
+
+  claim if succeeds {
     every i in 1..result.slips.size {
       may_follow(result.slips[i - 1].kind, result.slips[i - 1].span.end, result.slips[i].span.start)
     }
@@ -120,20 +128,33 @@ pub fn mistype(
     }
   }
 
+  // With case ignored, no slip only changes case, or drops or adds what comes next in another case.
+  claim if succeeds and ignore_case {
+    every slip in result.slips {
+      not are_same(slip.typed, slip.intended, ignore_case)
+        and stands_out_without_case(
+          slip.intended,
+          slip.typed,
+          text.bytes[slip.span.end..],
+          slip.kind,
+        )
+    }
+  }
+
   claim if succeeds { result.slips.size <= budget }
   claim if succeeds and result.slips.size < budget {
-    no_place_remains(text, layout, protected, mix, result.slips)
+    no_place_remains(text, layout, protected, mix, ignore_case, result.slips)
   }
 
   if numbers.size < budget { fail :too_few_numbers }
   check_spans(protected, text)
 
   presses = open_presses(text, layout, protected)
-  job = Job { text, layout, protected, presses, mix }
+  job = Job { text, layout, protected, presses, mix, ignore_case }
   plan = planner.plan(job, numbers[..budget])
   mistyped = record.carry_out(text, plan)
   prove if plan.size < budget {
-    no_place_remains(text, layout, protected, mix, mistyped.slips)
+    no_place_remains(text, layout, protected, mix, ignore_case, mistyped.slips)
   } by {
     eligibility.no_place_is_missed(job, plan, mistyped.slips)
   }
@@ -437,7 +458,7 @@ pub proof fn plain_text_is_always_mistyped(
     mistyped.text != text
   }
 
-  eligibility.last_key_can_be_dropped(text, layout, mix)
+  eligibility.last_key_can_be_dropped(text, layout, mix, false)
 }
 
 // Whichever slips are picked, undoing them succeeds, and gives the original with just the others.

@@ -27,6 +27,16 @@ fn is_letter(symbol: Symbol) -> Bool {
   symbol.char[0].is_letter() or "äöüÄÖÜßàçéèùµ".contains(symbol.char)
 }
 
+// Texts count as the same if this gives the same for both. No layout has any other capitals.
+fn compared(text: Str, ignore_case: Bool) -> Text {
+  if not ignore_case { return text }
+  text.lower_ascii().replace("Ä", "ä").replace("Ö", "ö").replace("Ü", "ü")
+}
+
+fn are_same(a: Str, b: Str, ignore_case: Bool) -> Bool {
+  compared(a, ignore_case) == compared(b, ignore_case)
+}
+
 fn symbol_for(char: Str, symbols: [Symbol]) -> Symbol {
   symbols.first_where(symbol => symbol.char == char) else Symbol { char }
 }
@@ -40,13 +50,15 @@ fn is_off_limits(cells: [Cell], at: Int) -> Bool {
   [at - 1, at, at + 1].any(near => cells.get(near)?.is_protected else false)
 }
 
-fn possible_slips(cells: [Cell]) -> List<Possible> {
+fn possible_slips(cells: [Cell], ignore_case: Bool) -> List<Possible> {
   var all = List<Possible>()
   for first in 0..cells.size {
     for last in first..min(first + 3, cells.size) {
       if is_off_limits(cells, last) or cells[last].symbol.hand is none { break }
       next = cells.get(last + 1)?.symbol.char else ""
-      for (kind, typed) in slips_of(cells[first..last + 1].map(cell => cell.symbol), next) {
+      run = cells[first..last + 1]
+      for (kind, typed) in slips_of(run.map(cell => cell.symbol), next, ignore_case) {
+        if are_same(typed, spelled(run), ignore_case) { continue }
         all.push(Possible { kind, first, last, typed })
       }
     }
@@ -55,19 +67,19 @@ fn possible_slips(cells: [Cell]) -> List<Possible> {
   all
 }
 
-fn slips_of(run: [Symbol], next: Str) -> List<(Kind, Text)> {
+fn slips_of(run: [Symbol], next: Str, ignore_case: Bool) -> List<(Kind, Text)> {
   var slips = List<(Kind, Text)>()
   match run {
     [x] => {
       for near in x.near.chars {
         slips.push((:neighboring_key, "{near}"))
         slips.push((:extra_key, "{near}{x.char}"))
-        if "{near}" != next { slips.push((:extra_key, "{x.char}{near}")) }
+        if not are_same("{near}", next, ignore_case) { slips.push((:extra_key, "{x.char}{near}")) }
       }
 
       if x.mirror != "" { slips.push((:mirrored_key, x.mirror)) }
       if x.is_shifted and x.flip != "" { slips.push((:missed_shift, x.flip)) }
-      if x.char != next {
+      if not are_same(x.char, next, ignore_case) {
         slips.push((:dropped_key, ""))
         slips.push((:repeated_key, x.char.repeat(2)))
       }
@@ -108,7 +120,12 @@ fn protected_spans(cells: [Cell]) -> List<Span> {
 }
 
 // Returns the result's slips as the model has them.
-fn check_result(mistyped: Mistyped, cells: [Cell], allowed: [Possible]) -> List<Possible> {
+fn check_result(
+  mistyped: Mistyped,
+  cells: [Cell],
+  allowed: [Possible],
+  ignore_case: Bool,
+) -> List<Possible> {
   // Each slip is one that's allowed, and they're in order with room between them.
   made = mistyped.slips.filter_map(slip => {
     allowed
@@ -132,7 +149,9 @@ fn check_result(mistyped: Mistyped, cells: [Cell], allowed: [Possible]) -> List<
 
   // It takes every one of the slips to restore the text.
   for count in 0..=made.size {
-    expect (undo(mistyped, mistyped.slips[..count]).text == text) == (count == made.size)
+    undone = undo(mistyped, mistyped.slips[..count]).text
+    expect (undone == text) == (count == made.size)
+    expect are_same(undone, text, ignore_case) == (count == made.size)
   }
 
   made
@@ -141,15 +160,18 @@ fn check_result(mistyped: Mistyped, cells: [Cell], allowed: [Possible]) -> List<
 fn check_against_model(board: Board, cells: [Cell], kinds: [Kind], numbers: [u64]) {
   text = spelled(cells)
   protected = protected_spans(cells)
-  mistyped = mistype(text, board.layout(), numbers.size, numbers, protected, Mix.only(kinds))
-  allowed = possible_slips(cells).filter(slip => kinds.has(slip.kind))
-  made = check_result(mistyped, cells, allowed)
-  expect made.size <= numbers.size
+  mix = Mix.only(kinds)
+  for ignore_case in [false, true] {
+    mistyped = mistype(text, board.layout(), numbers.size, numbers, protected, mix, ignore_case)
+    allowed = possible_slips(cells, ignore_case).filter(slip => kinds.has(slip.kind))
+    made = check_result(mistyped, cells, allowed, ignore_case)
+    expect made.size <= numbers.size
 
-  // The budget is met unless nothing else fits.
-  if made.size < numbers.size {
-    for other in allowed {
-      expect made.any(slip => not fits_before(slip, other) and not fits_before(other, slip))
+    // The budget is met unless nothing else fits.
+    if made.size < numbers.size {
+      for other in allowed {
+        expect made.any(slip => not fits_before(slip, other) and not fits_before(other, slip))
+      }
     }
   }
 }
@@ -231,11 +253,11 @@ fn check_list_against_model(board: Board, cells: [Cell], mix: Mix, slips_each: I
   text = spelled(cells)
   protected = protected_spans(cells)
   list = misspellings(text, board.layout(), slips_each, 1_000_000_000, number, protected, mix)
-  allowed = possible_slips(cells).filter(slip => mix.weight(slip.kind) > 0)
+  allowed = possible_slips(cells, false).filter(slip => mix.weight(slip.kind) > 0)
   expected = Set.of(endings(cells, allowed, none, slips_each)).keys()
   expect list.map(mistyped => mistyped.text).sorted() == expected.sorted()
   for mistyped in list {
-    expect check_result(mistyped, cells, allowed).size == slips_each
+    expect check_result(mistyped, cells, allowed, false).size == slips_each
   }
 
   // A shorter list is the start of this one, without what's avoided.
