@@ -2,6 +2,13 @@
 
 import unicode { folded }
 
+// Returns a key that two texts share just if they count as the same.
+pub fn key_of(text: Str, ignore_case: Bool) -> Text {
+  claim result.bytes == compared(text, ignore_case)
+
+  if ignore_case { unicode.fold_simple(text) } else { text }
+}
+
 // Says whether `text` begins with `part`, apart from case. It reads no more of `text` than that.
 pub fn starts_with_no_case(text: Str, part: Str) -> Bool {
   claim result == folded(part).is_prefix_of(folded(text))
@@ -11,5 +18,13 @@ pub fn starts_with_no_case(text: Str, part: Str) -> Bool {
 
 // The texts count as the same one.
 pub spec fn are_same(a: [u8], b: [u8], ignore_case: Bool) -> Bool {
-  if ignore_case { folded(a) == folded(b) } else { a == b }
+  compared(a, ignore_case) == compared(b, ignore_case)
+}
+
+pub spec fn is_among(text: [u8], others: [Text], ignore_case: Bool) -> Bool {
+  any other in others { are_same(text, other, ignore_case) }
+}
+
+pub spec fn compared(text: [u8], ignore_case: Bool) -> [u8] {
+  if ignore_case { folded(text) } else { text }
 }

@@ -11,7 +11,9 @@ import ./presses {
   Press, are_presses_of, is_clear_of, is_open, is_plain, spares_broken_clusters, spares_margins,
 }
 import ./record { Kind, Mistyped, Planned, Slip, Span, explains, follows }
-import ./rules { can_happen, can_show_without_case, is_as_labeled, stands_out }
+import ./rules {
+  can_happen, can_show_without_case, is_as_labeled, stands_out, stands_out_without_case,
+}
 
 pub spec fn no_place_remains(
   text: Str,
@@ -72,23 +74,34 @@ pub spec fn is_misspelling(
   slips_each: Int,
   protected: [Span],
   mix: Mix,
+  ignore_case: Bool,
 ) -> Bool {
   slips = mistyped.slips
   slips.size == slips_each
     and explains(slips, text, mistyped.text)
-    and (every slip in slips { is_allowed(slip, text, layout, protected, mix) })
+    and (every slip in slips { is_allowed(slip, text, layout, protected, mix, ignore_case) })
     and every i in 1..slips.size {
       may_follow(slips[i - 1].kind, slips[i - 1].span.end, slips[i].span.start)
     }
 }
 
-pub spec fn is_allowed(slip: Slip, text: Str, layout: Layout, protected: [Span], mix: Mix) -> Bool {
-  slip.span.end <= text.size
-    and slip.typed != slip.intended
+pub spec fn is_allowed(
+  slip: Slip,
+  text: Str,
+  layout: Layout,
+  protected: [Span],
+  mix: Mix,
+  ignore_case: Bool,
+) -> Bool {
+  if slip.span.end > text.size { return false }
+
+  rest = text.bytes[slip.span.end..]
+  slip.typed != slip.intended
     and mix.weight(slip.kind) > 0
     and is_clear_of(slip.span, protected)
     and spares_margins(slip.span, text, protected)
     and spares_broken_clusters(slip.span, text, layout)
     and is_as_labeled(slip.kind, slip.intended, slip.typed, layout)
-    and stands_out(slip.intended, slip.typed, text.bytes[slip.span.end..], slip.kind)
+    and stands_out(slip.intended, slip.typed, rest, slip.kind)
+    and (not ignore_case or stands_out_without_case(slip.intended, slip.typed, rest, slip.kind))
 }

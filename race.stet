@@ -13,6 +13,7 @@ part proofs/race
 
 import random { Rng }
 
+import ./casing { are_same, compared, is_among, key_of }
 import ./eligibility { has_every_press, is_misspelling }
 import ./odds { Odds }
 import ./planner { Job, comes_before, is_ready, is_sound, outcomes_at, pick }
@@ -42,19 +43,24 @@ type Group {
   time: F64,
 }
 
-// Returns the first `count` texts to arrive that aren't in `avoid`, or all that there are.
+// Returns the first `count` texts to arrive that aren't in `avoid`, or all that there are. Of those
+// that count as the same, only the first is returned.
 pub fn run(job: Job, slips_each: Size, count: Size, number: u64, avoid: [Text]) -> List<Mistyped> {
   proved require is_ready(job) and has_every_press(job) and 1 <= slips_each <= 5
-  claim result.size <= count and are_different(result)
+  claim result.size <= count and are_different(result, job.ignore_case)
   claim every mistyped in result {
-    is_misspelling(mistyped, job.text, job.layout, slips_each, job.protected, job.mix)
-      and not avoid.has(mistyped.text)
+    is_misspelling(
+      mistyped, job.text, job.layout, slips_each, job.protected, job.mix, job.ignore_case,
+    ) and not is_among(mistyped.text, avoid, job.ignore_case)
   }
 
   claim if result.size < count {
     every other: Mistyped {
-      if is_misspelling(other, job.text, job.layout, slips_each, job.protected, job.mix) {
-        avoid.has(other.text) or any mistyped in result { mistyped.text == other.text }
+      if is_misspelling(
+        other, job.text, job.layout, slips_each, job.protected, job.mix, job.ignore_case,
+      ) {
+        is_among(other.text, avoid, job.ignore_case)
+          or any mistyped in result { are_same(mistyped.text, other.text, job.ignore_case) }
       }
     }
   }
@@ -75,25 +81,29 @@ pub fn run(job: Job, slips_each: Size, count: Size, number: u64, avoid: [Text]) 
     is_before_its_cutoff(course, other, 0)
   }
 
-  var rng = random.new(number), seen = Set.of(avoid), found = List<Mistyped>()
+  var rng = random.new(number), found = List<Mistyped>()
+  var seen = Set.of(avoid.map(text => key_of(text, job.ignore_case)))
   while found.size < count {
     invariant every group in waiting.items() { course.allows(group) }
-    invariant found.size <= count and are_different(found)
-    invariant every text in avoid { seen.has(text) }
+    invariant found.size <= count and are_different(found, job.ignore_case)
+    invariant every text in avoid { seen.has(key_of(text, job.ignore_case)) }
     invariant every mistyped in found {
-      is_misspelling(mistyped, job.text, job.layout, slips_each, job.protected, job.mix)
-        and seen.has(mistyped.text)
-        and not avoid.has(mistyped.text)
+      is_misspelling(
+        mistyped, job.text, job.layout, slips_each, job.protected, job.mix, job.ignore_case,
+      )
+        and seen.has(key_of(mistyped.text, job.ignore_case))
+        and not is_among(mistyped.text, avoid, job.ignore_case)
     }
 
     // No misspelling is lost. Each is still waiting, or its text has been listed or avoided.
-    invariant every text in seen {
-      avoid.has(text) or any mistyped in found { mistyped.text == text }
+    invariant every key in seen {
+      (any text in avoid { compared(text, job.ignore_case) == key.bytes })
+        or any mistyped in found { compared(mistyped.text, job.ignore_case) == key.bytes }
     }
 
     invariant every other: Mistyped {
       if course.has(other) {
-        seen.has(other.text) or course.is_in_any(other, waiting.items())
+        seen.has(key_of(other.text, job.ignore_case)) or course.is_in_any(other, waiting.items())
       }
     }
 
@@ -112,7 +122,7 @@ pub fn run(job: Job, slips_each: Size, count: Size, number: u64, avoid: [Text]) 
       add_all(edit waiting, course.split(group, edit rng))
     } else {
       mistyped = course.finish(group)
-      if seen.add(mistyped.text) { found.push(mistyped) }
+      if seen.add(key_of(mistyped.text, job.ignore_case)) { found.push(mistyped) }
     }
   }
 
@@ -155,7 +165,9 @@ fn is_earlier(a: Group, b: Group) -> Bool { a.time < b.time }
 // Types the text with a group's only set of slips.
 fn Course.finish(self, group: Group) -> Mistyped {
   proved require @allows(group) and group.chosen.size == @slips_each
-  claim is_misspelling(result, @job.text, @job.layout, @slips_each, @job.protected, @job.mix)
+  claim is_misspelling(
+    result, @job.text, @job.layout, @slips_each, @job.protected, @job.mix, @job.ignore_case,
+  )
   claim every other: Mistyped {
     if @has(other) and @is_in(other, group) { other.text == result.text }
   }

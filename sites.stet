@@ -4,7 +4,7 @@ part proofs/sites
 
 import ./eligibility { has_every_press, is_allowed }
 import ./keyboard { Keystroke, Layout, differ_by_shift }
-import ./planner { Job, can_type_at, is_eligible, is_ready, span_at, unbroken_span }
+import ./planner { Job, can_type_at, is_eligible, is_ready, outcomes_at, span_at, unbroken_span }
 import ./presses { Press, bytes_of, is_open }
 import ./record { Kind, Slip, Span }
 import ./rules { can_type, is_as_labeled, spelling, stands_out }
@@ -44,6 +44,7 @@ fn site_at(job: Job, kind: Kind, place: Size) -> Site? {
   span = try unbroken_span(job, kind, place)
   meant = job.presses[place..place + kind.keystrokes].map(press => press.stroke)
   if not rules.has_outcomes(kind, meant, job.text.bytes[span.end..], job.layout) { return none }
+  if job.ignore_case and outcomes_at(job, kind, place).is_empty() { return none }
   Site { kind, place, span }
 }
 

@@ -9,7 +9,7 @@ part proofs/occurrences
 
 must only panic explicitly
 
-import ./casing { are_same }
+import ./casing { are_same, is_among }
 import ./eligibility { is_misspelling, may_follow, no_place_remains }
 import ./keyboard
 import ./layouts
@@ -179,6 +179,9 @@ proof fn first_slip_shows(slips: [Slip], original: Str, typed: Str) {
 // exactly `slips_each` slips, by the same rules as `mistype`, and none has a text that's in
 // `avoid`.
 //
+// With `ignore_case`, texts that differ only in case count as the same, so the list has just one of
+// them, or none if one is in `avoid`.
+//
 // The likelier ones tend to come first. `number` can be any number at all. The same arguments
 // always give the same list, and a larger `count` gives one that begins with it.
 pub fn misspellings(
@@ -190,6 +193,7 @@ pub fn misspellings(
   protected: [Span] = [],
   mix: Mix = Mix {},
   avoid: [Text] = [],
+  ignore_case: Bool = false,
 ) -> List<Mistyped> fails BadSlipCount | RequestError {
   claim terminates
   claim never panics
@@ -203,15 +207,16 @@ pub fn misspellings(
 
   claim if succeeds {
     every mistyped in result {
-      is_misspelling(mistyped, text, layout, slips_each, protected, mix)
-        and mistyped.text != text
-        and not avoid.has(mistyped.text)
+      is_misspelling(mistyped, text, layout, slips_each, protected, mix, ignore_case)
+        and not are_same(mistyped.text, text, ignore_case)
+        and not is_among(mistyped.text, avoid, ignore_case)
+        and every slip in mistyped.slips { not are_same(slip.typed, slip.intended, ignore_case) }
     }
   }
 
   claim if succeeds {
     every j in 0..result.size {
-      every i in 0..j { result[i].text != result[j].text }
+      every i in 0..j { not are_same(result[i].text, result[j].text, ignore_case) }
     }
   }
 
@@ -219,8 +224,9 @@ pub fn misspellings(
   claim if succeeds { result.size <= count }
   claim if succeeds and result.size < count {
     every other: Mistyped {
-      if is_misspelling(other, text, layout, slips_each, protected, mix) {
-        avoid.has(other.text) or any mistyped in result { mistyped.text == other.text }
+      if is_misspelling(other, text, layout, slips_each, protected, mix, ignore_case) {
+        is_among(other.text, avoid, ignore_case)
+          or any mistyped in result { are_same(mistyped.text, other.text, ignore_case) }
       }
     }
   }
@@ -228,9 +234,10 @@ pub fn misspellings(
   if not (1 <= slips_each <= 5) { fail BadSlipCount { slips_each } }
   check_spans(protected, text)
 
-  job = Job { text, layout, protected, presses: open_presses(text, layout, protected), mix }
+  presses = open_presses(text, layout, protected)
+  job = Job { text, layout, protected, presses, mix, ignore_case }
   list = race.run(job, slips_each, count, number, avoid)
-  prove every mistyped in list { mistyped.text != text } by {
+  prove every mistyped in list { not are_same(mistyped.text, text, ignore_case) } by {
     first_slip_shows(mistyped.slips, text, mistyped.text)
   }
 

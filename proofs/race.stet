@@ -22,14 +22,16 @@ spec fn untried(groups: [Group], slip: Int) -> Int {
   groups.sum(group => if group.chosen.size == slip { max(group.to - group.from, 0) } else { 0 })
 }
 
-spec fn are_different(list: [Mistyped]) -> Bool {
+spec fn are_different(list: [Mistyped], ignore_case: Bool) -> Bool {
   every j in 0..list.size {
-    every i in 0..j { list[i].text != list[j].text }
+    every i in 0..j { not are_same(list[i].text, list[j].text, ignore_case) }
   }
 }
 
 spec fn Course.has(self, mistyped: Mistyped) -> Bool {
-  is_misspelling(mistyped, @job.text, @job.layout, @slips_each, @job.protected, @job.mix)
+  is_misspelling(
+    mistyped, @job.text, @job.layout, @slips_each, @job.protected, @job.mix, @job.ignore_case,
+  )
 }
 
 spec fn Course.is_in_any(self, mistyped: Mistyped, groups: [Group]) -> Bool {

@@ -5,7 +5,7 @@ part of sites
 pub proof fn allowed_slip_has_a_site(slip: Slip, sites: [Site], job: Job) {
   require has_every_press(job) and has_sites_before(sites, job, job.presses.size)
   require every site in sites { is_site(site, job) }
-  require is_allowed(slip, job.text, job.layout, job.protected, job.mix)
+  require is_allowed(slip, job.text, job.layout, job.protected, job.mix, job.ignore_case)
   require slip.span.start < slip.span.end
     and job.text.bytes[slip.span.start..slip.span.end] == slip.intended.bytes
   claim any site in sites { is_made_at(slip, site, job) }
@@ -66,7 +66,7 @@ proof fn label_names_its_keys(kind: Kind, intended: Str, typed: Str, rest: [u8],
 proof fn keys_have_a_site(meant: [Keystroke], slip: Slip, sites: [Site], job: Job) {
   require has_every_press(job) and has_sites_before(sites, job, job.presses.size)
   require every site in sites { is_site(site, job) }
-  require is_allowed(slip, job.text, job.layout, job.protected, job.mix)
+  require is_allowed(slip, job.text, job.layout, job.protected, job.mix, job.ignore_case)
   require slip.span.start < slip.span.end
     and job.text.bytes[slip.span.start..slip.span.end] == slip.intended.bytes
   require is_slip_of(

@@ -3,9 +3,11 @@
 import unicode { equals_no_case }
 
 import typos {
-  Kind, Layout, Mistyped, Mix, Row, azerty, mistype, occurrences, qwerty, qwertz, undo,
+  BadSlipCount, Kind, Layout, Mistyped, Mix, RequestError, Row, Span, azerty, misspellings, mistype,
+  occurrences, qwerty, qwertz, undo,
 }
 
+const billion = 1_000_000_000
 const shifts: Mix = Mix.only([:late_shift, :missed_shift])
 const drops: Mix = Mix.only([:dropped_key])
 
@@ -70,4 +72,87 @@ test "the kinds that still have a place are drawn by the mix, and their places e
   expect 1380 <= typed.count(text => text == "Hi/!") <= 1620
   expect 1380 <= typed.count(text => text == "Hi?1") <= 1620
   expect 190 <= typed.count(text => text == "i?!") <= 310
+}
+
+fn texts(list: [Mistyped]) -> List<Text> { list.map(mistyped => mistyped.text).sorted() }
+
+test "a list has only the shift slips that type another character" (number: u64) {
+  expect texts(misspellings("BMW X5", qwerty, 1, 10, number, mix: shifts, ignore_case: true))
+    == ["BMW X%"]
+  expect misspellings("BMW X5", qwerty, 2, 10, number, mix: shifts, ignore_case: true).is_empty()
+  expect texts(misspellings("BMW X5", qwerty, 1, 10, number, mix: shifts))
+    == ["BMW X%", "BMW x5", "BMw X5", "BmW X5", "bMW X5"]
+}
+
+test "a full list has no two texts that differ only in case" {
+  (slips_each, count) = each((1, 102), (2, 4089))
+  all = texts(misspellings("Shoes", qwerty, slips_each, billion, each(1, 2027), ignore_case: true))
+  expect all.size == count and Set.of(all.map(text => text.lower_ascii())).size == count
+}
+
+test "texts are avoided in any case" (number: u64) {
+  avoid: List<Text> = ["shows", "SHOE"]
+  all = texts(misspellings("Shoes", qwerty, 1, billion, number, avoid: avoid, ignore_case: true))
+  expect all.size == 100 and not all.has("Shows") and not all.has("Shoe")
+  expect misspellings("Shoes", qwerty, 1, billion, number, avoid: avoid).size == 104
+}
+
+test "of two texts that count as the same, just one comes" (number: u64) {
+  all = texts(misspellings("Fr", qwerty, 1, billion, number, ignore_case: true))
+  expect all.size == 38 and all.has("FTr") != all.has("Ftr")
+
+  with_case = texts(misspellings("Fr", qwerty, 1, billion, number))
+  expect with_case.size == 44 and with_case.has("FTr") and with_case.has("Ftr")
+}
+
+test "case is folded one code point at a time" (number: u64) {
+  expect texts(misspellings("Tür", qwertz, 1, 10, number, [], drops, ["ÜR", "TU"], true))
+    == ["Tr", "Tü"]
+  expect texts(misspellings("Maß", qwertz, 1, 10, number, [], drops, ["MSS", "Aß"], true))
+    == ["Ma", "Mß"]
+}
+
+// Lower case would keep the two small sigmas apart, and join the dotted capital to "i".
+test "case goes by folding, and not by lower case" (number: u64) {
+  layout = Layout.new([Row { indent: 0, left_hand_keys: 0, plain: "σςi", shifted: "Σ İ" }])
+  strays = Mix.only([:neighboring_key])
+  expect texts(misspellings("ς", layout, 1, 10, number, [], strays, [], true)) == ["i"]
+  expect texts(misspellings("i", layout, 1, 10, number, [], strays, ["Σ"], true)).is_empty()
+  expect mistype("İ", layout, 1, [number], mix: shifts, ignore_case: true).text == "i"
+}
+
+test "a list has no slip that only changes case, whatever its kind" (number: u64) {
+  strays = Mix.only([:neighboring_key, :mirrored_key])
+  expect texts(misspellings("A", one_row(), 1, 10, number, [], strays, [], true)) == ["b"]
+  expect misspellings("a", one_row(), 1, 10, number, [], strays, [], true).is_empty()
+}
+
+test "a list never has my own text in another case" {
+  (text, layout) = each(("Oops", qwerty), ("Fr", qwerty), ("aAa", one_row()))
+  expect misspellings(text, layout, 2, billion, 1).any(other => {
+    equals_no_case(other.text, text)
+      and other.slips.all(slip => slip.typed.size != slip.intended.size)
+  })
+
+  for mistyped in misspellings(text, layout, each(1..=3), billion, 1, ignore_case: true) {
+    expect not equals_no_case(mistyped.text, text) and undo(mistyped, mistyped.slips).text == text
+  }
+}
+
+test "the refusals are as they were" {
+  cut = [Span { start: 0, end: 2 }]
+  expect mistype("Né", qwerty, 2, [7], ignore_case: true) fails :too_few_numbers
+  expect mistype("Né", qwerty, 1, [7], cut, ignore_case: true) fails :bad_span(_)
+  expect misspellings("Né", qwerty, 6, 1, 7, ignore_case: true) fails BadSlipCount { .. }
+  expect misspellings("Né", qwerty, 1, 1, 7, cut, ignore_case: true) fails RequestError.bad_span(_)
+}
+
+// Each slip looks ahead in the text, and folding all that follows would take this past its limit.
+test "a long text slips in good time" {
+  set_time_limit(120s)
+  text = "Aaron will look at a quick brown Fox, OK? ".repeat(5000)
+  numbers = List.filled_by(text.size, at => u64(at))
+  mistyped = mistype(text, qwerty, text.size, numbers, ignore_case: true)
+  expect mistyped.slips.size > 100_000 and undo(mistyped, mistyped.slips).text == text
+  expect misspellings(text, qwerty, 5, 10, 1, ignore_case: true).size == 10
 }

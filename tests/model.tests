@@ -250,20 +250,36 @@ fn endings(cells: [Cell], allowed: [Possible], before: Possible?, count: Int) ->
 }
 
 fn check_list_against_model(board: Board, cells: [Cell], mix: Mix, slips_each: Int, number: u64) {
+  for ignore_case in [false, true] {
+    check_list(board, cells, mix, slips_each, number, ignore_case)
+  }
+}
+
+fn check_list(
+  board: Board,
+  cells: [Cell],
+  mix: Mix,
+  slips_each: Int,
+  number: u64,
+  ignore_case: Bool,
+) {
   text = spelled(cells)
   protected = protected_spans(cells)
-  list = misspellings(text, board.layout(), slips_each, 1_000_000_000, number, protected, mix)
-  allowed = possible_slips(cells, false).filter(slip => mix.weight(slip.kind) > 0)
-  expected = Set.of(endings(cells, allowed, none, slips_each)).keys()
-  expect list.map(mistyped => mistyped.text).sorted() == expected.sorted()
+  layout = board.layout()
+  all = 1_000_000_000
+  list = misspellings(text, layout, slips_each, all, number, protected, mix, [], ignore_case)
+  allowed = possible_slips(cells, ignore_case).filter(slip => mix.weight(slip.kind) > 0)
+  typed = endings(cells, allowed, none, slips_each)
+  expected = Set.of(typed.map(ending => compared(ending, ignore_case))).keys()
+  expect list.map(mistyped => compared(mistyped.text, ignore_case)).sorted() == expected.sorted()
   for mistyped in list {
-    expect check_result(mistyped, cells, allowed, false).size == slips_each
+    expect check_result(mistyped, cells, allowed, ignore_case).size == slips_each
   }
 
   // A shorter list is the start of this one, without what's avoided.
   half = list.size / 2
-  avoid = list[..half / 2].map(mistyped => mistyped.text)
-  expect misspellings(text, board.layout(), slips_each, half, number, protected, mix, avoid)
+  avoid = list[..half / 2].map(mistyped => compared(mistyped.text, ignore_case))
+  expect misspellings(text, layout, slips_each, half, number, protected, mix, avoid, ignore_case)
     == list[half / 2..half / 2 + half]
 }
 
