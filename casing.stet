@@ -1,5 +1,7 @@
 // Compares texts as someone who ignores case would, by Unicode's simple case folding.
 
+part proofs/casing
+
 import unicode { folded }
 
 // Returns a key that two texts share just if they count as the same.
@@ -13,7 +15,9 @@ pub fn key_of(text: Str, ignore_case: Bool) -> Text {
 pub fn starts_with_no_case(text: Str, part: Str) -> Bool {
   claim result == folded(part).is_prefix_of(folded(text))
 
-  unicode.equals_no_case(text.first_chars(part.char_count()), part)
+  start = text.first_chars(part.char_count())
+  proof as_many_chars_decide(text, start, part)
+  unicode.equals_no_case(start, part)
 }
 
 // The texts count as the same one.

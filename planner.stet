@@ -9,8 +9,8 @@ import ./presses {
 }
 import ./record { Kind, Planned, Span }
 import ./rules {
-  Outcome, can_happen, can_show_without_case, can_type, reach, shows_without_case, spelling,
-  stands_out, stands_out_without_case, is_as_labeled,
+  Outcome, can_happen, can_show_without_case, can_type, reach, spelling, stands_out,
+  stands_out_without_case, is_as_labeled,
 }
 
 // A text that's ready to be typed. A slip's place is the index of the first press that it involves.
@@ -159,8 +159,7 @@ pub fn outcomes_at(job: Job, kind: Kind, place: Size) -> List<Outcome> {
   prove spelling(meant) == job.text.bytes[span.start..span.end] by { rules.short_spellings(meant) }
 
   outcomes = rules.outcomes(kind, meant, job.text.bytes[span.end..], job.layout)
-  if not job.ignore_case { return outcomes }
-  outcomes.filter(outcome => shows_without_case(kind, span, outcome.typed, job.text))
+  if job.ignore_case { rules.without_case(outcomes, kind, span, job.text) } else { outcomes }
 }
 
 // Returns a position in `weights`, each as likely as its share of their total. `Rng.weighted` picks

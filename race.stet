@@ -49,16 +49,13 @@ pub fn run(job: Job, slips_each: Size, count: Size, number: u64, avoid: [Text]) 
   proved require is_ready(job) and has_every_press(job) and 1 <= slips_each <= 5
   claim result.size <= count and are_different(result, job.ignore_case)
   claim every mistyped in result {
-    is_misspelling(
-      mistyped, job.text, job.layout, slips_each, job.protected, job.mix, job.ignore_case,
-    ) and not is_among(mistyped.text, avoid, job.ignore_case)
+    is_misspelling_for(job, mistyped, slips_each)
+      and not is_among(mistyped.text, avoid, job.ignore_case)
   }
 
   claim if result.size < count {
     every other: Mistyped {
-      if is_misspelling(
-        other, job.text, job.layout, slips_each, job.protected, job.mix, job.ignore_case,
-      ) {
+      if is_misspelling_for(job, other, slips_each) {
         is_among(other.text, avoid, job.ignore_case)
           or any mistyped in result { are_same(mistyped.text, other.text, job.ignore_case) }
       }
@@ -86,12 +83,10 @@ pub fn run(job: Job, slips_each: Size, count: Size, number: u64, avoid: [Text]) 
   while found.size < count {
     invariant every group in waiting.items() { course.allows(group) }
     invariant found.size <= count and are_different(found, job.ignore_case)
-    invariant every text in avoid { seen.has(key_of(text, job.ignore_case)) }
+    invariant every text in avoid { is_seen(text, seen, job.ignore_case) }
     invariant every mistyped in found {
-      is_misspelling(
-        mistyped, job.text, job.layout, slips_each, job.protected, job.mix, job.ignore_case,
-      )
-        and seen.has(key_of(mistyped.text, job.ignore_case))
+      is_misspelling_for(job, mistyped, slips_each)
+        and is_seen(mistyped.text, seen, job.ignore_case)
         and not is_among(mistyped.text, avoid, job.ignore_case)
     }
 
@@ -103,7 +98,7 @@ pub fn run(job: Job, slips_each: Size, count: Size, number: u64, avoid: [Text]) 
 
     invariant every other: Mistyped {
       if course.has(other) {
-        seen.has(key_of(other.text, job.ignore_case)) or course.is_in_any(other, waiting.items())
+        is_seen(other.text, seen, job.ignore_case) or course.is_in_any(other, waiting.items())
       }
     }
 
@@ -165,9 +160,7 @@ fn is_earlier(a: Group, b: Group) -> Bool { a.time < b.time }
 // Types the text with a group's only set of slips.
 fn Course.finish(self, group: Group) -> Mistyped {
   proved require @allows(group) and group.chosen.size == @slips_each
-  claim is_misspelling(
-    result, @job.text, @job.layout, @slips_each, @job.protected, @job.mix, @job.ignore_case,
-  )
+  claim is_misspelling_for(@job, result, @slips_each)
   claim every other: Mistyped {
     if @has(other) and @is_in(other, group) { other.text == result.text }
   }
@@ -259,3 +252,9 @@ fn Course.extend(self, group: Group, at: Size, edit rng: Rng) -> List<Group> {
 // Returns how much longer it takes for something with these odds to arrive. That doesn't depend on
 // how long it has waited already.
 fn delay(odds: F64, edit rng: Rng) -> F64 { -(1.0 - rng.float()).ln() / odds }
+
+spec fn is_misspelling_for(job: Job, mistyped: Mistyped, slips_each: Int) -> Bool {
+  is_misspelling(
+    mistyped, job.text, job.layout, slips_each, job.protected, job.mix, job.ignore_case,
+  )
+}

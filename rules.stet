@@ -28,6 +28,10 @@ pub fn outcomes(kind: Kind, meant: [Keystroke], rest: [u8], layout: Layout) -> L
     cases kind
   }
 
+  claim every outcome in result { can_type(kind, meant, rest, layout, outcome.typed) } by {
+    cases kind
+  }
+
   claim every typed: Text {
     if can_type(kind, meant, rest, layout, typed) {
       any outcome in result { outcome.typed == typed }
@@ -74,22 +78,30 @@ pub fn has_outcomes(kind: Kind, meant: [Keystroke], rest: [u8], layout: Layout) 
   not outcomes(kind, meant, rest, layout).is_empty()
 }
 
-// Says whether a slip in this span of the text stands out even to someone who ignores case. One
+// Keeps the outcomes for this span of the text that stand out even to someone who ignores case. One
 // that only changes case doesn't. Nor does one that drops or adds a letter before the same one in
 // another case, since a later slip could make up for it, as in "OOps" for "Oops".
-pub fn shows_without_case(kind: Kind, span: Span, typed: Str, text: Str) -> Bool {
+pub fn without_case(take all: List<Outcome>, kind: Kind, span: Span, text: Str) -> List<Outcome> {
   proved require span.start <= span.end
     and text.is_boundary(span.start)
     and text.is_boundary(span.end)
-  claim result == stands_out_without_case(
-    text.bytes[span.start..span.end],
-    typed,
-    text.bytes[span.end..],
-    kind,
-  )
 
-  if kind is not :dropped_key { return not starts_with_no_case(text[span.start..], typed) }
-  not starts_with_no_case(text[span.end..], text[span.start..span.end])
+  spec intended = text.bytes[span.start..span.end]
+  spec rest = text.bytes[span.end..]
+  claim every outcome in result {
+    (old all).has(outcome) and stands_out_without_case(intended, outcome.typed, rest, kind)
+  }
+
+  claim every outcome in old all {
+    if stands_out_without_case(intended, outcome.typed, rest, kind) { result.has(outcome) }
+  }
+
+  if kind is :dropped_key {
+    return if starts_with_no_case(text[span.end..], text[span.start..span.end]) { [] } else { all }
+  }
+
+  proof casing.folds_in_three(text, span.start, span.end)
+  all.filter(outcome => not starts_with_no_case(text[span.start..], outcome.typed))
 }
 
 // Returns the first byte at which a later slip may start. The character after a dropped one has to
@@ -110,6 +122,7 @@ fn add_neighbor(meant: Keystroke, rest: [u8], layout: Layout) -> List<Outcome> {
   spec intended = bytes_of(meant.char)
   claim every outcome in result { stands_out(intended, outcome.typed, rest, :extra_key) }
   claim every outcome in result { is_as_labeled(:extra_key, intended, outcome.typed, layout) }
+  claim every outcome in result { can_type(:extra_key, [meant], rest, layout, outcome.typed) }
   claim every typed: Text {
     if can_type(:extra_key, [meant], rest, layout, typed) {
       any outcome in result { outcome.typed == typed }
@@ -133,6 +146,9 @@ fn add_neighbor(meant: Keystroke, rest: [u8], layout: Layout) -> List<Outcome> {
   // Each half is quick to prove by itself.
   prove every outcome in before { is_as_labeled(:extra_key, intended, outcome.typed, layout) }
   prove every outcome in after { is_as_labeled(:extra_key, intended, outcome.typed, layout) }
+
+  prove every outcome in before { can_type(:extra_key, [meant], rest, layout, outcome.typed) }
+  prove every outcome in after { can_type(:extra_key, [meant], rest, layout, outcome.typed) }
 
   // Each neighbor is in the first half, and in the second unless it comes next.
   prove every hit in neighbors {
@@ -235,6 +251,7 @@ pub spec fn stands_out(intended: [u8], typed: [u8], rest: [u8], kind: Kind) -> B
 
 // The same goes for a reader who ignores case.
 pub spec fn stands_out_without_case(intended: [u8], typed: [u8], rest: [u8], kind: Kind) -> Bool {
+  opaque
   if kind is :dropped_key { return not folded(intended).is_prefix_of(folded(rest)) }
   not folded(typed).is_prefix_of(folded(intended) + folded(rest))
 }

@@ -5,9 +5,11 @@
 
 pub module
 
-part proofs/occurrences
+part proofs/canceling, proofs/occurrences
 
 must only panic explicitly
+
+import unicode
 
 import ./casing { are_same, is_among }
 import ./eligibility { is_misspelling, may_follow, no_place_remains }
@@ -160,6 +162,10 @@ pub fn mistype(
   }
 
   proof first_slip_shows(mistyped.slips, text, mistyped.text)
+  proof if ignore_case {
+    first_slip_shows_without_case(mistyped.slips, text, mistyped.text)
+  }
+
   mistyped
 }
 
@@ -239,6 +245,9 @@ pub fn misspellings(
   list = race.run(job, slips_each, count, number, avoid)
   prove every mistyped in list { not are_same(mistyped.text, text, ignore_case) } by {
     first_slip_shows(mistyped.slips, text, mistyped.text)
+    if ignore_case {
+      first_slip_shows_without_case(mistyped.slips, text, mistyped.text)
+    }
   }
 
   list
@@ -325,19 +334,29 @@ pub proof fn protected_words_are_untouched(
   word: Str,
   mix: Mix,
 ) {
-  claim if mistype(text, layout, budget, numbers, occurrences(text, word), mix) returns mistyped {
-    every start in 0..text.size {
-      if not word.is_empty() and appears_at(text, word, start) {
-        every slip in mistyped.slips {
-          start + word.size <= slip.span.start or slip.span.end <= start
+  claim every ignore_case: Bool {
+    if mistype(
+      text,
+      layout,
+      budget,
+      numbers,
+      occurrences(text, word),
+      mix,
+      ignore_case,
+    ) returns mistyped {
+      every start in 0..text.size {
+        if not word.is_empty() and appears_at(text, word, start) {
+          every slip in mistyped.slips {
+            start + word.size <= slip.span.start or slip.span.end <= start
+          }
         }
       }
     }
-  }
-
-  spans = occurrences(text, word)
-  if mistype(text, layout, budget, numbers, spans, mix) returns mistyped {
-    clear_slips_are_apart(mistyped.slips, spans)
+  } by {
+    spans = occurrences(text, word)
+    if mistype(text, layout, budget, numbers, spans, mix, ignore_case) returns mistyped {
+      clear_slips_are_apart(mistyped.slips, spans)
+    }
   }
 }
 
@@ -392,12 +411,14 @@ pub proof fn undoing_restores_the_original(
   protected: [Span],
   mix: Mix,
 ) {
-  claim if mistype(text, layout, budget, numbers, protected, mix) returns mistyped {
-    undo(mistyped, mistyped.slips).text == text
-  }
-
-  if mistype(text, layout, budget, numbers, protected, mix) returns mistyped {
-    record.all_can_be_undone(mistyped.slips, text, mistyped.text)
+  claim every ignore_case: Bool {
+    if mistype(text, layout, budget, numbers, protected, mix, ignore_case) returns mistyped {
+      undo(mistyped, mistyped.slips).text == text
+    }
+  } by {
+    if mistype(text, layout, budget, numbers, protected, mix, ignore_case) returns mistyped {
+      record.all_can_be_undone(mistyped.slips, text, mistyped.text)
+    }
   }
 }
 
@@ -414,15 +435,19 @@ pub proof fn misspellings_undo_to_the_original(
   avoid: [Text],
   at: Size,
 ) {
-  claim if misspellings(
-    text, layout, slips_each, count, number, protected, mix, avoid,
-  ) returns list {
-    if list.get(at) is some(mistyped) { undo(mistyped, mistyped.slips).text == text }
-  }
-
-  if misspellings(text, layout, slips_each, count, number, protected, mix, avoid) returns list {
-    if list.get(at) is some(mistyped) {
-      record.all_can_be_undone(mistyped.slips, text, mistyped.text)
+  claim every ignore_case: Bool {
+    if misspellings(
+      text, layout, slips_each, count, number, protected, mix, avoid, ignore_case,
+    ) returns list {
+      if list.get(at) is some(mistyped) { undo(mistyped, mistyped.slips).text == text }
+    }
+  } by {
+    if misspellings(
+      text, layout, slips_each, count, number, protected, mix, avoid, ignore_case,
+    ) returns list {
+      if list.get(at) is some(mistyped) {
+        record.all_can_be_undone(mistyped.slips, text, mistyped.text)
+      }
     }
   }
 }
@@ -440,12 +465,16 @@ pub proof fn a_full_list_has_all_that_mistype_makes(
   mix: Mix,
   avoid: [Text],
 ) {
-  claim if misspellings(
-    text, layout, slips_each, count, number, protected, mix, avoid,
-  ) returns list {
-    if mistype(text, layout, slips_each, numbers, protected, mix) returns made {
-      if list.size < count and made.slips.size == slips_each and not avoid.has(made.text) {
-        any mistyped in list { mistyped.text == made.text }
+  claim every ignore_case: Bool {
+    if misspellings(
+      text, layout, slips_each, count, number, protected, mix, avoid, ignore_case,
+    ) returns list {
+      if mistype(text, layout, slips_each, numbers, protected, mix, ignore_case) returns made {
+        if list.size < count
+            and made.slips.size == slips_each
+            and not is_among(made.text, avoid, ignore_case) {
+          any mistyped in list { are_same(mistyped.text, made.text, ignore_case) }
+        }
       }
     }
   }
@@ -461,11 +490,13 @@ pub proof fn plain_text_is_always_mistyped(
   mix: Mix,
 ) {
   require not text.is_empty() and is_plain(text, layout) and budget > 0 and mix.dropped_key > 0
-  claim if mistype(text, layout, budget, numbers, [], mix) returns mistyped {
-    mistyped.text != text
+  claim every ignore_case: Bool {
+    if mistype(text, layout, budget, numbers, [], mix, ignore_case) returns mistyped {
+      not are_same(mistyped.text, text, ignore_case)
+    }
+  } by {
+    eligibility.last_key_can_be_dropped(text, layout, mix, ignore_case)
   }
-
-  eligibility.last_key_can_be_dropped(text, layout, mix, false)
 }
 
 // Whichever slips are picked, undoing them succeeds, and gives the original with just the others.
@@ -478,15 +509,17 @@ pub proof fn undoing_some_leaves_the_others(
   mix: Mix,
   picked: [Slip],
 ) {
-  claim if mistype(text, layout, budget, numbers, protected, mix) returns mistyped {
-    if are_picked_from(picked, mistyped.slips) {
-      undo(mistyped, picked).text.bytes == with_slips(text, other_than(mistyped.slips, picked))
+  claim every ignore_case: Bool {
+    if mistype(text, layout, budget, numbers, protected, mix, ignore_case) returns mistyped {
+      if are_picked_from(picked, mistyped.slips) {
+        undo(mistyped, picked).text.bytes == with_slips(text, other_than(mistyped.slips, picked))
+      }
     }
-  }
-
-  if mistype(text, layout, budget, numbers, protected, mix) returns mistyped {
-    record.all_can_be_undone(mistyped.slips, text, mistyped.text)
-    record.any_can_be_undone(mistyped.slips, text, mistyped.text, picked)
+  } by {
+    if mistype(text, layout, budget, numbers, protected, mix, ignore_case) returns mistyped {
+      record.all_can_be_undone(mistyped.slips, text, mistyped.text)
+      record.any_can_be_undone(mistyped.slips, text, mistyped.text, picked)
+    }
   }
 }
 

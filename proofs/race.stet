@@ -28,10 +28,12 @@ spec fn are_different(list: [Mistyped], ignore_case: Bool) -> Bool {
   }
 }
 
+spec fn is_seen(text: Str, keys: Set<Text>, ignore_case: Bool) -> Bool {
+  any key in keys { key.bytes == compared(text, ignore_case) }
+}
+
 spec fn Course.has(self, mistyped: Mistyped) -> Bool {
-  is_misspelling(
-    mistyped, @job.text, @job.layout, @slips_each, @job.protected, @job.mix, @job.ignore_case,
-  )
+  is_misspelling_for(@job, mistyped, @slips_each)
 }
 
 spec fn Course.is_in_any(self, mistyped: Mistyped, groups: [Group]) -> Bool {
