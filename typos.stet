@@ -441,14 +441,6 @@ pub proof fn misspellings_undo_to_the_original(
     ) returns list {
       if list.get(at) is some(mistyped) { undo(mistyped, mistyped.slips).text == text }
     }
-  } by {
-    if misspellings(
-      text, layout, slips_each, count, number, protected, mix, avoid, ignore_case,
-    ) returns list {
-      if list.get(at) is some(mistyped) {
-        record.all_can_be_undone(mistyped.slips, text, mistyped.text)
-      }
-    }
   }
 }
 
@@ -517,7 +509,6 @@ pub proof fn undoing_some_leaves_the_others(
     }
   } by {
     if mistype(text, layout, budget, numbers, protected, mix, ignore_case) returns mistyped {
-      record.all_can_be_undone(mistyped.slips, text, mistyped.text)
       record.any_can_be_undone(mistyped.slips, text, mistyped.text, picked)
     }
   }

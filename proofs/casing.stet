@@ -14,7 +14,6 @@ pub proof fn folds_in_three(text: Str, start: Int, end: Int) {
   claim folded(text) == folded(text[..start]) + folded(text[start..])
   claim folded(text[start..]) == folded(text[start..end]) + folded(text[end..])
 
-  folds_in_two(text, start)
   folds_in_two(text[start..], end - start)
 }
 
@@ -29,7 +28,6 @@ proof fn folding_keeps_the_count(text: Str) {
     folds_in_two(text, first.size)
     folding_keeps_the_count(text[first.size..])
     one_char_folds_to_one(first)
-    prove text[..first.size] == first
     counts_add_up(first, text[first.size..])
     counts_add_up(folded(first), folded(text[first.size..]))
   }
@@ -56,6 +54,7 @@ pub proof fn fewer_chars_come_first(a: Str, b: Str, whole: [u8]) {
   require a.char_count() <= b.char_count() and max(a.size, b.size) <= Size.max_items()
   claim folded(a).is_prefix_of(folded(b))
 
+  // Folding changes neither count, so `a` can't fold to the longer of the two.
   folding_keeps_the_count(a)
   folding_keeps_the_count(b)
   if folded(a).size > folded(b).size { longer_has_more_chars(folded(a), folded(b)) }
@@ -78,13 +77,5 @@ proof fn as_many_chars_decide(text: Str, start: Str, part: Str) {
   claim (folded(start) == folded(part)) == folded(part).is_prefix_of(folded(text))
 
   folds_in_two(text, start.size)
-  prove text[..start.size] == start
-  if folded(part).is_prefix_of(folded(text)) {
-    fewer_chars_come_first(start, part, folded(text))
-    if part.char_count() <= text.char_count() {
-      fewer_chars_come_first(part, start, folded(text))
-    } else {
-      fewer_chars_come_first(text, start, folded(text))
-    }
-  }
+  if folded(part).is_prefix_of(folded(text)) { fewer_chars_come_first(start, part, folded(text)) }
 }
