@@ -32,8 +32,8 @@ demo/main.stet is another example, which `stet build demo/main.stet -o tmp/demo`
 ## Calls
 | Call | What it does |
 |-|-|
-| `mistype(text, layout, budget, numbers, protected = [], mix = Mix {})` | Returns the mistyped `text` and its `slips`, from left to right. There are fewer than `budget` only if no eligible place remains. It fails if there are fewer numbers than `budget`, or a protected span isn't whole characters of the text. |
-| `misspellings(text, layout, slips_each, count, number, protected = [], mix = Mix {}, avoid = [])` | Returns a list of `count` results with different texts, or all that there are. Each has exactly `slips_each` slips. |
+| `mistype(text, layout, budget, numbers, protected = [], mix = Mix {}, ignore_case = false)` | Returns the mistyped `text` and its `slips`, from left to right. There are fewer than `budget` only if no eligible place remains. It fails if there are fewer numbers than `budget`, or a protected span isn't whole characters of the text. |
+| `misspellings(text, layout, slips_each, count, number, protected = [], mix = Mix {}, avoid = [], ignore_case = false)` | Returns a list of `count` results with different texts, or all that there are. Each has exactly `slips_each` slips. |
 | `undo(mistyped, picks)` | Puts right the slips that you pick from a result, in any order. Returns a new result with just the other slips, which you can undo in turn. |
 | `occurrences(text, part)` | Returns the spans where `part` appears, for you to protect. |
 | `qwerty`, `dvorak`, `qwertz`, `azerty` | The US, US Dvorak, German and French layouts. |
@@ -65,7 +65,7 @@ shoel (mirrored_key)
 100 in all
 ```
 
-Each is a whole result, by the same rules as `mistype`, and you can `undo` it. Texts are compared whole and byte for byte, with each other and with `avoid`. If different slips type the same text, it comes once, with one of their records. A list that's shorter than `count` has every misspelling that you didn't avoid, however unlikely.
+Each is a whole result, by the same rules as `mistype`, and you can `undo` it. Texts are compared whole and byte for byte, with each other and with `avoid`, unless you [ignore case](#ignoring-case). If different slips type the same text, it comes once, with one of their records. A list that's shorter than `count` has every misspelling that you didn't avoid, however unlikely.
 
 The likelier ones tend to come first, so a short list is a fair sample. With one slip, each text is drawn from those that are left, by the odds that it has from `mistype`. With several, a set of slips has the product of the odds that each has alone. The one random number can be any `u64`. If you only raise `count`, the longer list begins with the shorter one.
 
@@ -73,6 +73,26 @@ The likelier ones tend to come first, so a short list is a fair sample. With one
 |-|-|
 | `BadSlipCount { slips_each }` | The number of slips isn't from 1 to 5. |
 | `RequestError.bad_span(span)` | That protected span isn't whole characters of the text, as with `mistype`. |
+
+## Ignoring case
+If your search box treats "ANna" as "Anna", pass `ignore_case: true` to `mistype` or `misspellings`:
+
+```stet
+shifts = typos.Mix.only([:late_shift, :missed_shift])
+mistyped = typos.mistype("BMW X5", typos.qwerty, 1, [7], mix: shifts, ignore_case: true)
+Console.print(mistyped.text)  // Always "BMW X%", and never "bMW X5"
+
+avoid: List<Text> = ["shows", "SHOE"]
+list = typos.misspellings("Shoes", typos.qwerty, 1, 500, 7, avoid: avoid, ignore_case: true)
+Console.print("{list.size}")  // 100, without "Shows", "Shoe", "shoes" or "SHoes"
+```
+
+Texts that differ only in case then count as the same. That goes by Unicode's simple case folding, one code point at a time, so "Ü" matches "ü", but "ß" doesn't match "ss", and "é" doesn't match "e".
+- A slip that would only change case isn't eligible, whatever its kind, and the budget goes to others. A shift slip that types another character, such as "%" for "5", is still made.
+- Slips never add up to only a change of case, as "OOps" would for "Oops". To see to that, the character that comes next counts as the same in either case. So the "O" of "Oops" isn't dropped or repeated, though the "o" may be, and no extra "R" lands after the "F" of "Fr".
+- A list has just one of the texts that count as the same, and none that you avoid in any case.
+- Nothing is put in lower case. Results and their slips show the capitals that were typed, and `undo` gives yours back.
+- Protected spans, `occurrences` and the refusals are the same either way.
 
 ## Undoing in steps
 To find which slip broke your search, take them out one by one:
@@ -123,7 +143,7 @@ keypad = typos.Layout.new([
 ```
 
 ## What's proved
-Of `mistype` and `undo`, for every text, layout, budget, mix and list of numbers:
+Of `mistype` and `undo`, for every text, layout, budget, mix and list of numbers, with case ignored or not:
 - Undoing all of the recorded slips restores the original exactly. Undoing any that you pick succeeds, and gives the original with just the other slips in it.
 - Undoing in steps does the same, in any order and grouping. Each step lists just the remaining slips, from left to right, each where it says in the new text and otherwise as it was. When none remains, the text is the original.
 - Each slip is where it says in both texts, none overlap, and everything between them is unchanged. No slip starts right after a dropped key.
@@ -138,8 +158,13 @@ Of `mistype` and `undo`, for every text, layout, budget, mix and list of numbers
 Of `misspellings`, for every request:
 - No two in a list have the same text, and none has your own text or one that you said to avoid.
 - Each is an exact record of just `slips_each` slips, and undoes to your text, at once or in steps. Its slips meet the rules above for what they type, where they are and what they leave alone.
-- There are never more than `count`, and fewer only if every text that those rules allow is in the list or avoided. That includes all that `mistype` can make with that many slips.
+- There are never more than `count`, and fewer only if every text that those rules allow is in the list or avoided, or counts as the same as one that is. That includes all that `mistype` can make with that many slips.
 - It fails for just the two reasons in its table, and the fault that it names is a real one.
+
+With case ignored, for both calls:
+- No slip only changes case, and together they never give your text in another case.
+- No text in a list differs only in case from another in it, or from one that you avoid.
+- Nothing is ruled out but a slip that only changes case, or that drops or adds the character that comes next in another case.
 
 For every text and word, and every list of rows:
 - `occurrences` returns every place where the word appears, once each and from left to right, and nothing else. An empty word has none. `mistype` accepts those spans, and then no slip includes any of the word.
@@ -150,23 +175,24 @@ For every text and word, and every list of rows:
 
 The proofs stop here:
 - They assume that memory doesn't run out, and that Stet's own packages keep their claims.
-- What counts as a letter, or as one character to a reader, is whatever Stet's `unicode` package says.
+- What counts as a letter, as one character to a reader, or as a difference of case, is whatever Stet's `unicode` package says.
 - A margin is a code point, which may be only part of what a reader sees. A slip just beyond it can still change how the margin itself reads, as by putting a Thai vowel mark on it.
 
 These are only tested:
 - That the built-in layouts' rows are those of real keyboards. Every key of all four is checked, with its neighbors, hand, mirror and shift, against a table made from the X Keyboard Configuration database.
 - The odds, the default weights, that a larger budget keeps earlier slips, and that spare numbers are ignored.
 - The order of a list of misspellings, that a longer list begins with a shorter one, and how fast one is made.
-- That the slips left after an `undo` don't cancel each other.
+- That the slips left after an `undo` don't cancel each other, with case ignored or not.
+- That without `ignore_case`, the same numbers give what they did before there was such a setting.
 - That `undo` stays fast for a million picks, and `occurrences` for a long word that overlaps itself.
 - Which of several faults a refusal names, and its wording.
 
-Results are also compared with a separate, plain model, on every key of every built-in layout. So are whole lists of misspellings, for short texts.
+Results are also compared with a separate, plain model, on every key of every built-in layout. So are whole lists of misspellings, for short texts. Both are compared with case ignored and not.
 
 ## Speed
 A short query takes about a microsecond. A megabyte of text takes about 0.1 s and 150 MB of memory, or 2 s if every place is to slip, so pass a large corpus a record or a paragraph at a time. Undoing a million slips in one call takes about 0.1 s, or 0.3 s if the picks are shuffled. Each call of `undo` copies the text and the remaining slips, so pick many at once on a long text.
 
-A list of misspellings costs by how many come up, avoided or not, and by the length of the text. Asking for more than exist adds next to nothing.
+A list of misspellings costs by how many come up, avoided or not, and by the length of the text. Asking for more than exist adds next to nothing. Ignoring case adds about 0.7 s for each megabyte of text, and little otherwise.
 
 | Misspellings | Time | Memory |
 |-|-:|-:|

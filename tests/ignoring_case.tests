@@ -156,3 +156,10 @@ test "a long text slips in good time" {
   expect mistyped.slips.size > 100_000 and undo(mistyped, mistyped.slips).text == text
   expect misspellings(text, qwerty, 5, 10, 1, ignore_case: true).size == 10
 }
+
+test "README.md's example gives what it shows" {
+  expect mistype("BMW X5", qwerty, 1, [7], mix: shifts, ignore_case: true).text == "BMW X%"
+  list = misspellings("Shoes", qwerty, 1, 500, 7, avoid: ["shows", "SHOE"], ignore_case: true)
+  expect list.size == 100
+  expect not list.any(mistyped => mistyped.text is "Shows" | "Shoe" | "shoes" | "SHoes")
+}
