@@ -164,7 +164,7 @@ Of `misspellings`, for every request:
 With case ignored, for both calls:
 - No slip only changes case, and together they never give your text in another case.
 - No text in a list differs only in case from another in it, or from one that you avoid.
-- Nothing is ruled out but a slip that only changes case, or that drops or adds the character that comes next in another case.
+- Nothing is ruled out but a slip that only changes case, or that drops or adds the character that comes next, whatever its case.
 
 For every text and word, and every list of rows:
 - `occurrences` returns every place where the word appears, once each and from left to right, and nothing else. An empty word has none. `mistype` accepts those spans, and then no slip includes any of the word.
