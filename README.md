@@ -151,23 +151,23 @@ Of `mistype` and `undo`, for every text, layout, budget, mix and list of numbers
 - Each slip types what its label says, for all nine kinds, by keys that the layout has. So the stray key of a `neighboring_key` or `extra_key` slip shares an edge with the intended key.
 - No key is dropped or repeated before the same character, and an extra key that lands after the right one isn't the character that comes next.
 - No slip includes a byte of a protected span or its margin, or part of a character that the layout can't type whole, or is of a kind whose weight is 0.
-- There are never more slips than the budget, and fewer only if no eligible place remains anywhere in the text, beside the slips that were made. Protection rules out only the spans and their margins.
+- There are never more slips than the budget, and fewer only if those that were made leave no eligible place anywhere in the text. Protection rules out only the spans and their margins.
 - If you ask for a slip in printable ASCII that the layout can type, you get one, so long as the text isn't empty, nothing is protected and `dropped_key` has some weight.
 - `mistype` fails for just the two reasons above, and the fault that it names is a real one. `undo` fails for just the reasons in its table, and the slip or pick that it names has that fault.
 
 Of `misspellings`, for every request:
 - No two in a list have the same text, and none has your own text or one that you said to avoid.
-- Each is an exact record of just `slips_each` slips, and undoes to your text, at once or in steps. Its slips meet the rules above for what they type, where they are and what they leave alone.
-- There are never more than `count`, and fewer only if every text that those rules allow is in the list or avoided, or counts as the same as one that is. That includes all that `mistype` can make with that many slips.
+- Each has exactly `slips_each` slips and an exact record of them, and undoes to your text, at once or in steps. Its slips meet the rules above for what they type, where they are and what they leave alone.
+- There are never more than `count`. A shorter list has every text that those rules allow and that you didn't avoid, including all that `mistype` can make with that many slips.
 - It fails for just the two reasons in its table, and the fault that it names is a real one.
 
 With case ignored, for both calls:
 - No slip only changes case, and together they never give your text in another case.
-- No text in a list differs only in case from another in it, or from one that you avoid.
-- Nothing is ruled out but a slip that only changes case, or that drops or adds the character that comes next, whatever its case.
+- No text in a list differs only in case from another in it, or from one that you avoid. So "every text" above means each in just one case.
+- The rules above on how many you get still hold. Just two more sorts of slip are ruled out: one that only changes case, and one that drops or adds a letter before the same letter in another case. The second costs a few real misspellings, such as "lyd" for "Lloyd" with two slips.
 
 For every text and word, and every list of rows:
-- `occurrences` returns every place where the word appears, once each and from left to right, and nothing else. An empty word has none. `mistype` accepts those spans, and then no slip includes any of the word.
+- `occurrences` returns every place where the word appears byte for byte, once each and from left to right, and nothing else. An empty word has none. `mistype` accepts those spans, and then no slip touches them. The word isn't found in another case, even if you ignore case, or with its accents encoded another way.
 - `Layout.new` gives each character the position, hand and shift that its row says, and adds nothing but the space bar. Two characters are neighbors just if shift is the same for both, and they're next to each other in a row, or less than a key apart in rows that follow each other. The space bar has no neighbors.
 - `Layout.new` refuses just a row with unequal numbers of plain and shifted characters, one that gives the left hand more keys than it has, and a character that comes twice.
 
@@ -176,7 +176,7 @@ For every text and word, and every list of rows:
 The proofs stop here:
 - They assume that memory doesn't run out, and that Stet's own packages keep their claims.
 - What counts as a letter, as one character to a reader, or as a difference of case, is whatever Stet's `unicode` package says.
-- A margin is a code point, which may be only part of what a reader sees. A slip just beyond it can still change how the margin itself reads, as by putting a Thai vowel mark on it.
+- What you protect keeps its bytes, but may not read the same, since a margin is just one code point. A slip beyond it can put a Thai mark on the margin, or on your protected letter if the margin is a mark too. And with "100" protected, "$ 100" can become "4 100".
 
 These are only tested:
 - That the built-in layouts' rows are those of real keyboards. Every key of all four is checked, with its neighbors, hand, mirror and shift, against a table made from the X Keyboard Configuration database.
@@ -185,7 +185,7 @@ These are only tested:
 - That the slips left after an `undo` don't cancel each other, with case ignored or not.
 - That without `ignore_case`, the same numbers give what they did before there was such a setting.
 - That `undo` stays fast for a million picks, and `occurrences` for a long word that overlaps itself.
-- Which of several faults a refusal names, and its wording.
+- Which of several faults a refusal names, and its wording. For `Layout.new`, that it names the right row or character at all.
 
 Results are also compared with a separate, plain model, on every key of every built-in layout. So are whole lists of misspellings, for short texts. Both are compared with case ignored and not.
 
