@@ -49,13 +49,17 @@ The numbers can be any `u64`s, even 1, 2, 3 or 7, 7, 7. With the same numbers, a
 To test a search box, ask for a set of them, and say which real queries to avoid:
 
 ```stet
-real_queries: List<Text> = ["shoe", "shows"]
-for mistyped in typos.misspellings("shoes", typos.qwerty, 1, 4, 2027, avoid: real_queries) {
-  Console.print("{mistyped.text} ({mistyped.slips[0].kind.name})")
-}
+import local/typos
 
-all = typos.misspellings("shoes", typos.qwerty, 1, 1_000_000_000, 2027, avoid: real_queries)
-Console.print("{all.size} in all")
+fn main() {
+  real_queries: List<Text> = ["shoe", "shows"]
+  for mistyped in typos.misspellings("shoes", typos.qwerty, 1, 4, 2027, avoid: real_queries) {
+    Console.print("{mistyped.text} ({mistyped.slips[0].kind.name})")
+  }
+
+  all = typos.misspellings("shoes", typos.qwerty, 1, 1_000_000_000, 2027, avoid: real_queries)
+  Console.print("{all.size} in all")
+}
 ```
 ```
 sheos (swapped_hands)
@@ -78,13 +82,21 @@ The likelier ones tend to come first, so a short list is a fair sample. With one
 If your search box treats "ANna" as "Anna", pass `ignore_case: true` to `mistype` or `misspellings`:
 
 ```stet
-shifts = typos.Mix.only([:late_shift, :missed_shift])
-mistyped = typos.mistype("BMW X5", typos.qwerty, 1, [7], mix: shifts, ignore_case: true)
-Console.print(mistyped.text)  // Always "BMW X%", and never "bMW X5"
+import local/typos
 
-avoid: List<Text> = ["shows", "SHOE"]
-list = typos.misspellings("Shoes", typos.qwerty, 1, 500, 7, avoid: avoid, ignore_case: true)
-Console.print("{list.size}")  // 100, without "Shows", "Shoe", "shoes" or "SHoes"
+fn main() {
+  shifts = typos.Mix.only([:late_shift, :missed_shift])
+  mistyped = typos.mistype("BMW X5", typos.qwerty, 1, [7], mix: shifts, ignore_case: true)
+  Console.print(mistyped.text)  // It's never "bMW X5".
+
+  avoid: List<Text> = ["shows", "SHOE"]
+  list = typos.misspellings("Shoes", typos.qwerty, 1, 500, 7, avoid: avoid, ignore_case: true)
+  Console.print("{list.size}")  // It has no "Shows", "Shoe", "shoes" or "SHoes".
+}
+```
+```
+BMW X%
+100
 ```
 
 Texts that differ only in case then count as the same. That goes by Unicode's simple case folding, one code point at a time, so "Ü" matches "ü", but "ß" doesn't match "ss", and "é" doesn't match "e".
@@ -98,9 +110,19 @@ Texts that differ only in case then count as the same. That goes by Unicode's si
 To find which slip broke your search, take them out one by one:
 
 ```stet
-mistyped = typos.mistype("Send the book", typos.qwerty, 2, [1, 3])  // "Sed te book"
-once = typos.undo(mistyped, [mistyped.slips[0]])  // "Send te book", with one slip left
-twice = typos.undo(once, [mistyped.slips[1]])  // "Send the book", with none
+import local/typos
+
+fn main() {
+  mistyped = typos.mistype("Send the book", typos.qwerty, 2, [1, 3])
+  once = typos.undo(mistyped, [mistyped.slips[0]])
+  twice = typos.undo(once, [mistyped.slips[1]])
+  for step in [mistyped, once, twice] { Console.print("{step.text} ({step.slips.size} left)") }
+}
+```
+```
+Sed te book (2 left)
+Send te book (1 left)
+Send the book (0 left)
 ```
 
 The remaining slips stay as they were, except that each `typed_start` is right for the new text. A pick is known by its `kind`, `span`, `intended` and `typed`. Its `typed_start` is ignored, so you may take it from the first result or a later one.
@@ -134,12 +156,21 @@ In `mistype`, each slip's kind is drawn by weight from the kinds that still have
 Give the rows from the top. `indent` is in hundredths of a key, and a space stands for a gap or a key that types nothing. Keys are neighbors if they share some of an edge. The space bar is added for you, and has no neighbors.
 
 ```stet
-keypad = typos.Layout.new([
-  typos.Row { indent: 0, left_hand_keys: 0, plain: "123", shifted: "   " },
-  typos.Row { indent: 0, left_hand_keys: 0, plain: "456", shifted: "   " },
-  typos.Row { indent: 0, left_hand_keys: 0, plain: "789", shifted: "   " },
-  typos.Row { indent: 100, left_hand_keys: 0, plain: "0", shifted: " " },
-])
+import local/typos
+
+fn main() {
+  keypad = typos.Layout.new([
+    typos.Row { indent: 0, left_hand_keys: 0, plain: "123", shifted: "   " },
+    typos.Row { indent: 0, left_hand_keys: 0, plain: "456", shifted: "   " },
+    typos.Row { indent: 0, left_hand_keys: 0, plain: "789", shifted: "   " },
+    typos.Row { indent: 100, left_hand_keys: 0, plain: "0", shifted: " " },
+  ])
+
+  Console.print(typos.mistype("5512", keypad, 1, [2]).text)
+}
+```
+```
+5522
 ```
 
 ## What's proved

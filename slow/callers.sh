@@ -35,11 +35,65 @@ check_program() {
   diff expected printed
 }
 
-mkdir -p "$work/program/src"
-echo 'Sed te book' > "$work/program/expected"
-cat > "$work/program/src/main.stet" <<'END'
+# Each of README.md's examples is a whole program, and the next block is what it prints.
+awk -v work="$work" '
+  /^```/ && file { close(file); file = ""; next }
+  /^```stet/ {
+    folder = sprintf("%s/example-at-line-%03d", work, NR)
+    system("mkdir -p \"" folder "/src\"")
+    file = folder "/src/main.stet"
+    next
+  }
+  /^```/ { file = folder "/expected"; next }
+  file { print > file }
+' README.md
+
+for example in "$work"/example-*; do
+  check_program "$example"
+done
+
+# A caller only proves the claims that its calls need, so this one makes every call, and leaves the
+# settings to be known at run time.
+mkdir -p "$work/every-call/src"
+printf '%s\n' 'Send Zoe' 'Send Zoe' '1 true true' > "$work/every-call/expected"
+cat > "$work/every-call/src/main.stet" <<'END'
 import local/typos
 
-fn main() { Console.print(typos.mistype("Send the book", typos.qwerty, 2, [1, 3]).text) }
+fn main() {
+  text = "Send Zoe"
+  ignore_case = Random.below(2) == 0
+  layout = [typos.qwerty, typos.dvorak, typos.qwertz, typos.azerty][Random.below(4)]
+  mix = typos.Mix.only(typos.Kind.all)
+  protected = typos.occurrences(text, "Zoe")
+
+  var results = typos.misspellings(text, layout, 2, 1, 7, protected, mix, [], ignore_case)
+  results.push(typos.mistype(text, layout, 1, [7], protected, mix, ignore_case))
+  for mistyped in results { Console.print(typos.undo(mistyped, mistyped.slips).text) }
+
+  own = typos.Layout.new([typos.Row { indent: 0, left_hand_keys: 1, plain: "ab", shifted: "AB" }])
+  if own.keystroke('a') is some(a) {
+    has_mirror = own.mirror(a) is not none
+    has_capital = own.flip_shift(a) is not none
+    Console.print("{own.neighbors(a).size} {has_mirror} {has_capital}")
+  }
+}
 END
-check_program "$work/program"
+check_program "$work/every-call"
+
+mkdir "$work/library"
+cat > "$work/library/library.stet" <<'END'
+pub module
+
+import local/typos
+
+export fn mistyped(text: Str, number: u64) -> Text fails typos.RequestError {
+  typos.mistype(text, typos.qwerty, 1, [number]).text
+}
+END
+enter "$work/library"
+quietly stet prove
+quietly stet release
+quietly stet release library.stet --lib js -o dist/js
+quietly stet release library.stet --lib c -o dist/c
+
+echo "Every caller was released."
