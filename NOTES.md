@@ -19,6 +19,7 @@
 13. Each misspelling has exactly as many slips as I asked for, leaves what I protect alone, and undoes to my text.
 14. With case ignored, texts that differ only in case are the same text in rules 2, 11 and 12. So no slip only changes case, nor do all of them together, and no text in a list differs only in case from another, from my own or from one that I avoid.
 15. Unless I ask to ignore case, every call gives just what it did before there was such a setting.
+16. A program that uses this package as README.md shows can be released.
 
 ## Other rules
 - Both kinds of "swapped hands" are made. In `swapped_hands` the two hands land in the wrong order ("the" becomes "teh"), and in `mirrored_key` the wrong hand makes the right movement ("kind" becomes "dind").

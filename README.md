@@ -210,6 +210,7 @@ The proofs stop here:
 - What you protect keeps its bytes, but may not read the same, since a margin is just one code point. A slip beyond it can put a Thai mark on the margin, or on your protected letter if the margin is a mark too. And with "100" protected, "$ 100" can become "4 100".
 
 These are only tested:
+- That a new program with any of the examples above can be proved and released, and prints what's shown, and that a library that calls this one can be released. slow/callers.sh checks those.
 - That the built-in layouts' rows are those of real keyboards. Every key of all four is checked, with its neighbors, hand, mirror and shift, against a table made from the X Keyboard Configuration database.
 - The odds, the default weights, that a larger budget keeps earlier slips, and that spare numbers are ignored.
 - The order of a list of misspellings, that a longer list begins with a shorter one, and how fast one is made.

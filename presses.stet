@@ -122,6 +122,9 @@ pub spec fn spares_broken_clusters(span: Span, text: Str, layout: Layout) -> Boo
 spec fn broken_from(start: Int, text: Str, layout: Layout) -> [Span] {
   decreases text.size - start
 
+  // No real text is this long, but a caller's release proves this function for texts of any size.
+  if text.size > Size.max_items() { return [] }
+
   if not text.is_boundary(start) or start == text.size { return [] }
   end = start + unicode.first_grapheme_size(text[start..])
   cluster = text[start..end]
@@ -131,6 +134,8 @@ spec fn broken_from(start: Int, text: Str, layout: Layout) -> [Span] {
 }
 
 spec fn can_type(layout: Layout, text: Str) -> Bool {
+  require text.size <= Size.max_items()
+
   every char in text.chars {
     any stroke in layout.keystrokes { stroke.char == char }
   }
