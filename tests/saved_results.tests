@@ -1,0 +1,35 @@
+// Users keep their numbers to get their test data again, so this pins what thousands of calls give.
+
+import codec
+import sha256
+
+import typos { Mix, azerty, dvorak, misspellings, mistype, occurrences, qwerty, qwertz }
+
+const texts: List<Text> = ["John", "Aaron's book, OK?", "Zoe and ZOE: 12345", "Größe süß, déjà"]
+
+const mixes: List<Mix> = [
+  Mix {},
+  Mix { late_shift: 0, dropped_key: 40 },
+  Mix.only([:swapped_hands, :wrong_double, :extra_key]),
+]
+
+test "the same numbers give the results that users have saved" {
+  var results = ""
+  for layout in [qwerty, dvorak, qwertz, azerty] {
+    for text in texts {
+      zoe = occurrences(text, "Zoe")
+      for at in 0..60 {
+        (mix, slips, ignore_case) = (mixes[at % 3], 1 + at % 5, at % 2 == 0)
+        numbers = List.filled_by(slips, slip => u64(5 * at + slip))
+        one = mistype(text, layout, slips, numbers, zoe, mix, ignore_case)
+        list = misspellings(text, layout, slips, 5, u64(at), zoe, mix, [], ignore_case)
+        for mistyped in list + [one] {
+          places = mistyped.slips.map(slip => "{slip.kind.name} {slip.span.start}")
+          results.add("{mistyped.text}: {places.join(", ")}\n")
+        }
+      }
+    }
+  }
+
+  expect codec.hex(sha256.sha256(results)[..8]) == "276e5b687221fdf3"
+}
