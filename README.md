@@ -147,10 +147,31 @@ The remaining slips stay as they were, except that each `typed_start` is right f
 | `dropped_key` | the → te | Any key, unless the same character comes next | 18 |
 | `repeated_key` | the → thhe | Any key, unless the same character comes next | 7 |
 | `extra_key` | the → thre, ther | A key with a neighbor | 10 |
+| `swapped_keys` | John → Jhon | Two different characters in a row by the same hand. Each keeps its own shift | 0 |
 
 A place isn't eligible if it's protected or in a margin, or part of another slip, or has a character that the layout can't type with one key and shift. The character after a dropped one is always typed correctly, so that slips can't cancel each other.
 
 In `mistype`, each slip's kind is drawn by weight from the kinds that still have a place, and then each of its places is as likely as any other. The weights are a judgment, and not measurements. To change them, pass `mix: typos.Mix { late_shift: 0, dropped_key: 40 }`, or `mix: typos.Mix.only([:neighboring_key])`.
+
+**`swapped_keys` is never made unless you give it a weight,** so that the results that you've saved stay the same. It's a very common mistake in names and account numbers, so turn it on to score a duplicate finder:
+
+```stet
+import local/typos
+
+fn main() {
+  mix = typos.Mix { swapped_keys: 5 }  // The other weights stay as they are.
+  for mistyped in typos.misspellings("John", typos.qwerty, 1, 100, 2027, mix: mix) {
+    if mistyped.slips[0].kind is :swapped_keys { Console.print(mistyped.text) }
+  }
+}
+```
+```
+Jonh
+oJhn
+Jhon
+```
+
+With a weight for it, the same numbers give other results. `typos.Mix.only(typos.Kind.all)` gives it one too, since that asks for every kind.
 
 ## A layout of your own
 Give the rows from the top. `indent` is in hundredths of a key, and a space stands for a gap or a key that types nothing. Keys are neighbors if they share some of an edge. The space bar is added for you, and has no neighbors.
@@ -173,13 +194,15 @@ fn main() {
 5522
 ```
 
+Every key of this keypad is under the right hand, so its digits only change places if `swapped_keys` has a weight.
+
 ## What's proved
 Of `mistype` and `undo`, for every text, layout, budget, mix and list of numbers, with case ignored or not:
 - Undoing all of the recorded slips restores the original exactly. Undoing any that you pick succeeds, and gives the original with just the other slips in it.
 - Undoing in steps does the same, in any order and grouping. Each step lists just the remaining slips, from left to right, each where it says in the new text and otherwise as it was. When none remains, the text is the original.
 - Each slip is where it says in both texts, none overlap, and everything between them is unchanged. No slip starts right after a dropped key.
 - Each slip changes the text, and together they never give the original back.
-- Each slip types what its label says, for all nine kinds, by keys that the layout has. So the stray key of a `neighboring_key` or `extra_key` slip shares an edge with the intended key.
+- Each slip types what its label says, for all ten kinds, by keys that the layout has. So the stray key of a `neighboring_key` or `extra_key` slip shares an edge with the intended key.
 - No key is dropped or repeated before the same character, and an extra key that lands after the right one isn't the character that comes next.
 - No slip includes a byte of a protected span or its margin, or part of a character that the layout can't type whole, or is of a kind whose weight is 0.
 - There are never more slips than the budget, and fewer only if those that were made leave no eligible place anywhere in the text. Protection rules out only the spans and their margins.

@@ -14,6 +14,8 @@ pub data Mix {
   dropped_key: u32 = 18,
   repeated_key: u32 = 7,
   extra_key: u32 = 10,
+  // Any other default would change the results that users have saved.
+  swapped_keys: u32 = 0,
 }
 
 pub fn Mix.weight(self, kind: Kind) -> u32 {
@@ -27,6 +29,7 @@ pub fn Mix.weight(self, kind: Kind) -> u32 {
     :dropped_key => @dropped_key
     :repeated_key => @repeated_key
     :extra_key => @extra_key
+    :swapped_keys => @swapped_keys
   }
 }
 
@@ -42,6 +45,7 @@ pub proof fn weights_are_as_given(mix: Mix) {
     dropped_key: mix.weight(:dropped_key),
     repeated_key: mix.weight(:repeated_key),
     extra_key: mix.weight(:extra_key),
+    swapped_keys: mix.weight(:swapped_keys),
   }
 }
 
@@ -61,6 +65,7 @@ pub fn Mix.only(kinds: [Kind]) -> Mix {
     dropped_key: one_if(kinds.has(:dropped_key)),
     repeated_key: one_if(kinds.has(:repeated_key)),
     extra_key: one_if(kinds.has(:extra_key)),
+    swapped_keys: one_if(kinds.has(:swapped_keys)),
   }
 }
 

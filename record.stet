@@ -22,6 +22,8 @@ pub table Kind    | keystrokes: Size {
   repeated_key    | 1
   // A finger catches a neighbor as well: "the" becomes "thre" or "ther".
   extra_key       | 1
+  // Two keys under one hand land in the wrong order: "John" becomes "Jhon".
+  swapped_keys    | 2
 }
 
 // The bytes from `start` up to, but not including, `end`.

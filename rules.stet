@@ -65,6 +65,11 @@ pub fn outcomes(kind: Kind, meant: [Keystroke], rest: [u8], layout: Layout) -> L
     :dropped_key => if comes_next(first, rest) { [] } else { just("") }
     :repeated_key => if comes_next(first, rest) { [] } else { just("{first.char}{first.char}") }
     :extra_key => add_neighbor(first, rest, layout)
+    :swapped_keys => {
+      second = meant[1]
+      if first.key.hand != second.key.hand or first.char == second.char { return [] }
+      just("{second.char}{first.char}")
+    }
   }
 }
 
@@ -199,6 +204,7 @@ pub spec fn can_happen(kind: Kind, meant: [Keystroke], rest: [u8], layout: Layou
     :missed_shift => first.is_shifted
       and any hit in layout.keystrokes { differ_by_shift(first, hit) }
     :dropped_key | :repeated_key => not bytes_of(first.char).is_prefix_of(rest)
+    :swapped_keys => first.key.hand == meant[1].key.hand and first.char != meant[1].char
   }
 }
 
@@ -220,7 +226,7 @@ pub spec fn can_type(
       is_neighbor(first, hit) and typed == bytes_of(hit.char)
     }
     :mirrored_key => any hit in strokes { is_mirror(first, hit) and typed == bytes_of(hit.char) }
-    :swapped_hands => typed == bytes_of(meant[1].char) + a
+    :swapped_hands | :swapped_keys => typed == bytes_of(meant[1].char) + a
     :wrong_double => {
       b = bytes_of(meant[2].char)
       typed == if meant[1].char == first.char { a + b + b } else { a + a + b }
@@ -306,6 +312,13 @@ pub spec fn is_as_labeled(kind: Kind, intended: [u8], typed: [u8], layout: Layou
       :extra_key => intended == a and any hit in strokes {
         stray = bytes_of(hit.char)
         is_neighbor(first, hit) and (typed == stray + a or typed == a + stray)
+      }
+      :swapped_keys => any second in strokes {
+        b = bytes_of(second.char)
+        first.key.hand == second.key.hand
+          and first.char != second.char
+          and intended == a + b
+          and typed == b + a
       }
     }
   }

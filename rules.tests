@@ -40,11 +40,18 @@ test "a key with no counterpart isn't mirrored" {
   expect typed_for(:mirrored_key, each("]", " ")).is_empty()
 }
 
-test "only keys of different hands are swapped, and the thumb counts as its own" {
+test "only keys of different hands are swapped hands, and the thumb counts as its own" {
   expect typed_for(:swapped_hands, "he") == ["eh"]
   expect typed_for(:swapped_hands, "Th") == ["hT"]
   expect typed_for(:swapped_hands, "e ") == [" e"]
   expect typed_for(:swapped_hands, each("er", "ll", "  ")).is_empty()
+}
+
+test "only different characters under one hand are swapped keys, and each keeps its shift" {
+  expect typed_for(:swapped_keys, "oh") == ["ho"]
+  expect typed_for(:swapped_keys, "Jo") == ["oJ"]
+  expect typed_for(:swapped_keys, "1!") == ["!1"]
+  expect typed_for(:swapped_keys, each("he", "e ", "ll", "  ")).is_empty()
 }
 
 test "the wrong letter is doubled on either side of a double" {

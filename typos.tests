@@ -127,7 +127,7 @@ test "kinds are made in proportion to their weights, however few places each has
 }
 
 test "the default weights are the ones in README.md" {
-  expect Kind.all.map(kind => Mix {}.weight(kind)) == [30, 3, 16, 6, 6, 4, 18, 7, 10]
+  expect Kind.all.map(kind => Mix {}.weight(kind)) == [30, 3, 16, 6, 6, 4, 18, 7, 10, 0]
 }
 
 // Half of "e" touches each digit, a quarter touches "s" and the rest "d". See NOTES.md for the

@@ -86,6 +86,7 @@ fn slips_of(run: [Symbol], next: Str, ignore_case: Bool) -> List<(Kind, Text)> {
     }
     [x, y] => {
       if x.hand != y.hand { slips.push((:swapped_hands, y.char + x.char)) }
+      if x.hand == y.hand and x != y { slips.push((:swapped_keys, y.char + x.char)) }
       if x.is_shifted and not y.is_shifted and y.flip != "" {
         slips.push((:late_shift, x.char + y.flip))
       }

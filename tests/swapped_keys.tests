@@ -1,11 +1,14 @@
 // Keys that change places, as a caller sees them.
 
-import typos { Kind, Mistyped, Mix, misspellings, mistype, qwerty }
+import typos {
+  Kind, Layout, Mistyped, Mix, Row, Slip, Span, misspellings, mistype, occurrences, qwerty, undo,
+}
 
 import ./keyboards { Board }
 
 const billion = 1_000_000_000
 const every_kind: Mix = Mix.only(Kind.all)
+const swaps: Mix = Mix.only([:swapped_keys])
 
 fn texts(list: [Mistyped]) -> List<Text> { list.map(mistyped => mistyped.text).sorted() }
 
@@ -36,4 +39,54 @@ test "any two different keys change places, by the one kind that their hands cal
   }
 
   expect made == expected and listed == expected
+}
+
+test "a swap is recorded, undoes, and overlaps no other" (number: u64) {
+  list = misspellings("John", qwerty, 1, billion, number, mix: swaps)
+  expect texts(list) == ["Jhon", "Jonh", "oJhn"]
+
+  span = Span { start: 1, end: 3 }
+  slip = Slip { kind: :swapped_keys, intended: "oh", typed: "ho", span, typed_start: 1 }
+  jhon = Mistyped { text: "Jhon", slips: [slip] }
+  expect list.has(jhon) and undo(jhon, [slip]).text == "John"
+
+  expect texts(misspellings("John", qwerty, 2, billion, number, mix: swaps)) == ["oJnh"]
+}
+
+test "keys are only swapped if that's given a weight" (number: u64) {
+  usual = texts(misspellings("John", qwerty, 1, billion, number))
+  expect usual.size == 74 and not usual.has("Jhon")
+  expect misspellings("John", qwerty, 1, billion, number, mix: Mix { swapped_keys: 5 }).size == 77
+}
+
+test "a double letter isn't swapped, nor are keys under different hands" (numbers: [u64; 2]) {
+  (text, typed, slips) = each(("book", "boko", 1), ("the", "the", 0), ("a b", "a b", 0))
+  mistyped = mistype(text, qwerty, 2, numbers, mix: swaps)
+  expect mistyped.text == typed and mistyped.slips.size == slips
+}
+
+test "digits are swapped, unless they're protected or in a margin" (number: u64) {
+  expect texts(misspellings("12345", qwerty, 1, billion, number, mix: swaps))
+    == ["12354", "12435", "13245", "21345"]
+  expect texts(misspellings("12345", qwerty, 1, billion, number, occurrences("12345", "5"), swaps))
+    == ["13245", "21345"]
+}
+
+test "README.md's keypad swaps digits" (number: u64) {
+  keypad = Layout.new([
+    Row { indent: 0, left_hand_keys: 0, plain: "123", shifted: "   " },
+    Row { indent: 0, left_hand_keys: 0, plain: "456", shifted: "   " },
+    Row { indent: 0, left_hand_keys: 0, plain: "789", shifted: "   " },
+    Row { indent: 100, left_hand_keys: 0, plain: "0", shifted: " " },
+  ])
+
+  expect texts(misspellings("5512", keypad, 1, billion, number, mix: swaps)) == ["5152", "5521"]
+  expect misspellings("5512", keypad, 2, billion, number, mix: swaps).is_empty()
+}
+
+test "with case ignored, a swap that only changes case isn't made" (number: u64) {
+  expect texts(misspellings("Aaron", qwerty, 1, billion, number, mix: swaps))
+    == ["Aarno", "Araon", "aAron"]
+  expect texts(misspellings("Aaron", qwerty, 1, billion, number, mix: swaps, ignore_case: true))
+    == ["Aarno", "Araon"]
 }
