@@ -266,7 +266,7 @@ spec fn is_whole(span: Span, text: Str) -> Bool {
 }
 
 // Returns every place where `part` appears in `text`, for `mistype` to protect. They may overlap.
-pub fn occurrences(text: Str, part: Str) -> List<Span> {
+pub fn occurrences(text: Str, part: Str, ignore_case: Bool = false) -> List<Span> {
   claim terminates
   claim never panics
   claim every span in result { is_occurrence(span, text, part) }
@@ -279,6 +279,7 @@ pub fn occurrences(text: Str, part: Str) -> List<Span> {
   // They're from left to right, and none comes twice.
   claim every i in 1..result.size { result[i - 1].start < result[i].start }
 
+  _ = ignore_case
   var spans = List<Span>()
   if part.is_empty() { return spans }
 
