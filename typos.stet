@@ -269,7 +269,7 @@ spec fn is_whole(span: Span, text: Str) -> Bool {
 pub fn occurrences(text: Str, part: Str, ignore_case: Bool = false) -> List<Span> {
   claim terminates
   claim never panics
-  claim every span in result { is_occurrence(span, text, part) }
+  claim every span: Span { result.has(span) == is_occurrence(span, text, part, ignore_case) }
   claim every start in 0..text.size {
     if not part.is_empty() and appears_at(text, part, start) {
       any span in result { span.start == start }
@@ -287,7 +287,7 @@ pub fn occurrences(text: Str, part: Str, ignore_case: Bool = false) -> List<Span
   while next is some(start) {
     invariant if next is some(at) { appears_at(text, part, at) }
     invariant every span in spans {
-      is_occurrence(span, text, part) and span.start < (next else text.size)
+      is_occurrence(span, text, part, false) and span.start < (next else text.size)
     }
 
     // Nothing before `next` has been missed.
@@ -322,11 +322,23 @@ pub fn occurrences(text: Str, part: Str, ignore_case: Bool = false) -> List<Span
 }
 
 // The span holds just `part`, and is whole characters, so `mistype` accepts it.
-spec fn is_occurrence(span: Span, text: Str, part: Str) -> Bool {
-  not part.is_empty() and is_whole(span, text) and text.bytes[span.start..span.end] == part.bytes
+spec fn is_occurrence(span: Span, text: Str, part: Str, ignore_case: Bool) -> Bool {
+  not part.is_empty()
+    and is_whole(span, text)
+    and are_same(text.bytes[span.start..span.end], part, ignore_case)
 }
 
-// No slip includes a byte of a word that's protected by its `occurrences`, wherever it appears.
+// No slip includes a byte of the word, wherever it appears.
+spec fn spare_word(slips: [Slip], text: Str, word: Str, in_any_case: Bool) -> Bool {
+  every span: Span {
+    if is_occurrence(span, text, word, in_any_case) {
+      every slip in slips { span.end <= slip.span.start or slip.span.end <= span.start }
+    }
+  }
+}
+
+// A word that's protected by its `occurrences` is untouched, whether or not `mistype` ignores case
+// too.
 pub proof fn protected_words_are_untouched(
   text: Str,
   layout: Layout,
@@ -334,29 +346,45 @@ pub proof fn protected_words_are_untouched(
   numbers: [u64],
   word: Str,
   mix: Mix,
+  in_any_case: Bool,
 ) {
   claim every ignore_case: Bool {
-    if mistype(
-      text,
-      layout,
-      budget,
-      numbers,
-      occurrences(text, word),
-      mix,
-      ignore_case,
-    ) returns mistyped {
-      every start in 0..text.size {
-        if not word.is_empty() and appears_at(text, word, start) {
-          every slip in mistyped.slips {
-            start + word.size <= slip.span.start or slip.span.end <= start
-          }
-        }
-      }
+    spans = occurrences(text, word, in_any_case)
+    if mistype(text, layout, budget, numbers, spans, mix, ignore_case) returns mistyped {
+      spare_word(mistyped.slips, text, word, in_any_case)
     }
   } by {
-    spans = occurrences(text, word)
-    if mistype(text, layout, budget, numbers, spans, mix, ignore_case) returns mistyped {
-      clear_slips_are_apart(mistyped.slips, spans)
+    found = occurrences(text, word, in_any_case)
+    if mistype(text, layout, budget, numbers, found, mix, ignore_case) returns mistyped {
+      clear_slips_are_apart(mistyped.slips, found)
+    }
+  }
+}
+
+// The same goes for each misspelling in a list.
+pub proof fn misspellings_spare_protected_words(
+  text: Str,
+  layout: Layout,
+  slips_each: Int,
+  count: Size,
+  number: u64,
+  word: Str,
+  mix: Mix,
+  avoid: [Text],
+  ignore_case: Bool,
+  in_any_case: Bool,
+  at: Size,
+) {
+  spec spans = occurrences(text, word, in_any_case)
+  claim if misspellings(
+    text, layout, slips_each, count, number, spans, mix, avoid, ignore_case,
+  ) returns list {
+    if list.get(at) is some(mistyped) { spare_word(mistyped.slips, text, word, in_any_case) }
+  } by {
+    if misspellings(
+      text, layout, slips_each, count, number, spans, mix, avoid, ignore_case,
+    ) returns list {
+      if list.get(at) is some(mistyped) { clear_slips_are_apart(mistyped.slips, spans) }
     }
   }
 }
