@@ -13,7 +13,7 @@
 6. A neighboring-key slip uses a key that really touches the one I meant.
 7. Each slip's label says what really happened.
 8. However I order and group the undoing, each step leaves an exact record of just the remaining slips, and the last gives me my text back.
-9. A word that I protect is protected everywhere that it appears.
+9. A word that I protect is protected everywhere that it appears. If I find it with case ignored, that's in any case.
 10. No input makes a call panic or run forever.
 11. No two misspellings in a list are the same, and none is my own text or one that I said to avoid.
 12. I get as many misspellings as I asked for, and fewer only if no other exists.
@@ -31,7 +31,6 @@
 - A letter with a combining mark, or a digit inside an emoji, is left alone unless the layout has a key for every part of it. Text isn't normalized.
 - Protected spans may overlap and come in any order. One that's refused is named as I gave it, without its margin.
 - Only protected spans have margins. A slip may be right beside something that the layout can't type.
-- `occurrences` matches bytes, so "Zoe" is found inside "Zoey", and not in "ZOE", even where the other calls ignore case.
 - The character that "comes next" is the next code point, even if that's protected or has a combining mark. So the first "e" of "eé" can be dropped only if the "é" is one code point.
 - A capital is always typed with shift, and never with caps lock. Shift stays as it was for a neighboring, extra or mirrored key.
 - A likelier neighbor is one that shares more of an edge, is in the same row (twice as likely), or is a letter for a letter or a non-letter for a non-letter (eight times).

@@ -35,7 +35,7 @@ demo/main.stet is another example, which `stet build demo/main.stet -o tmp/demo`
 | `mistype(text, layout, budget, numbers, protected = [], mix = Mix {}, ignore_case = false)` | Returns the mistyped `text` and its `slips`, from left to right. There are fewer than `budget` only if no eligible place remains. It fails if there are fewer numbers than `budget`, or a protected span isn't whole characters of the text. |
 | `misspellings(text, layout, slips_each, count, number, protected = [], mix = Mix {}, avoid = [], ignore_case = false)` | Returns a list of `count` results with different texts, or all that there are. Each has exactly `slips_each` slips. |
 | `undo(mistyped, picks)` | Puts right the slips that you pick from a result, in any order. Returns a new result with just the other slips, which you can undo in turn. |
-| `occurrences(text, part)` | Returns the spans where `part` appears, for you to protect. |
+| `occurrences(text, part, ignore_case = false)` | Returns the spans where `part` appears, for you to protect. They may overlap, or lie inside a longer word. |
 | `qwerty`, `dvorak`, `qwertz`, `azerty` | The US, US Dvorak, German and French layouts. |
 | `Layout.new(rows)` | Builds a layout of your own. |
 
@@ -104,7 +104,27 @@ Texts that differ only in case then count as the same. That goes by Unicode's si
 - Slips never add up to only a change of case, as "OOps" would for "Oops". To see to that, the character that comes next counts as the same in either case. So the "O" of "Oops" isn't dropped or repeated, though the "o" may be, and no extra "R" lands after the "F" of "Fr".
 - A list has just one of the texts that count as the same, and none that you avoid in any case.
 - Nothing is put in lower case. Results and their slips show the capitals that were typed, and `undo` gives yours back.
-- Protected spans, `occurrences` and the refusals are the same either way.
+- Protected spans and the refusals are the same either way.
+
+To protect a word in every case, pass `ignore_case: true` to `occurrences` too. It's off unless you ask for it there, whatever you tell the other calls.
+
+```stet
+import local/typos
+
+fn main() {
+  text = "Zoe and ZOE"
+  zoe = typos.occurrences(text, "Zoe", ignore_case: true)
+  for span in zoe { Console.print("{span.start}..{span.end}") }
+  Console.print(typos.mistype(text, typos.qwerty, 1, [2], zoe, ignore_case: true).text)
+}
+```
+```
+0..3
+8..11
+Zoe ans ZOE
+```
+
+The spans count bytes of your own text, so one may be longer or shorter than the word. "groß" has five bytes, and is found at 0..6 in "GROẞ".
 
 ## Undoing in steps
 To find which slip broke your search, take them out one by one:
@@ -221,7 +241,8 @@ With case ignored, for both calls:
 - The rules above on how many you get still hold. Just two more sorts of slip are ruled out: one that only changes case, and one that drops or adds a letter before the same letter in another case. The second costs a few real misspellings, such as "lyd" for "Lloyd" with two slips.
 
 For every text and word, and every list of rows:
-- `occurrences` returns every place where the word appears byte for byte, once each and from left to right, and nothing else. An empty word has none. `mistype` accepts those spans, and then no slip touches them. The word isn't found in another case, even if you ignore case, or with its accents encoded another way.
+- `occurrences` returns every place where the word appears, once each and from left to right, and nothing else. That's byte for byte, or in any case if you ask it to ignore case. Each span is whole characters of your text, and an empty word has none.
+- `mistype` and `misspellings` accept those spans, and then no slip touches the word in any of those places, whether or not they ignore case too.
 - `Layout.new` gives each character the position, hand and shift that its row says, and adds nothing but the space bar. Two characters are neighbors just if shift is the same for both, and they're next to each other in a row, or less than a key apart in rows that follow each other. The space bar has no neighbors.
 - `Layout.new` refuses just a row with unequal numbers of plain and shifted characters, one that gives the left hand more keys than it has, and a character that comes twice.
 

@@ -11,7 +11,7 @@ must only panic explicitly
 
 import unicode
 
-import ./casing { are_same, is_among }
+import ./casing { are_same, folded_offset, is_among }
 import ./eligibility { is_misspelling, may_follow, no_place_remains }
 import ./keyboard
 import ./layouts
@@ -266,20 +266,41 @@ spec fn is_whole(span: Span, text: Str) -> Bool {
 }
 
 // Returns every place where `part` appears in `text`, for `mistype` to protect. They may overlap.
+//
+// With `ignore_case`, it's found in any case, so a span may have more or fewer bytes than `part`.
 pub fn occurrences(text: Str, part: Str, ignore_case: Bool = false) -> List<Span> {
   claim terminates
   claim never panics
-  claim every span: Span { result.has(span) == is_occurrence(span, text, part, ignore_case) }
+  claim every span: Span {
+    result.has(span) == is_occurrence(span, text, part, ignore_case)
+  }
+
+  // They're from left to right, and none comes twice.
+  claim every i in 1..result.size { result[i - 1].start < result[i].start }
+
+  prove every span: Span {
+    if is_occurrence(span, text, part, false) { appears_at(text, part, span.start) }
+  }
+
+  if not ignore_case { return exact_occurrences(text, part) }
+
+  matches = exact_occurrences(unicode.fold_simple(text), unicode.fold_simple(part))
+  offsets = casing.unfolded_offsets(text)
+  spans = matches.map(span => Span { start: offsets[span.start], end: offsets[span.end] })
+  proof matches_unfold(text, part, matches, offsets, spans)
+  spans
+}
+
+fn exact_occurrences(text: Str, part: Str) -> List<Span> {
+  claim every span in result { is_occurrence(span, text, part, false) }
   claim every start in 0..text.size {
     if not part.is_empty() and appears_at(text, part, start) {
       any span in result { span.start == start }
     }
   }
 
-  // They're from left to right, and none comes twice.
   claim every i in 1..result.size { result[i - 1].start < result[i].start }
 
-  _ = ignore_case
   var spans = List<Span>()
   if part.is_empty() { return spans }
 

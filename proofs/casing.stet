@@ -17,6 +17,35 @@ pub proof fn folds_in_three(text: Str, start: Int, end: Int) {
   folds_in_two(text[start..], end - start)
 }
 
+pub proof fn folds_in_place(text: Str, start: Int, end: Int) {
+  require start <= end and text.is_boundary(start) and text.is_boundary(end)
+
+  spec from = folded_offset(text, start)
+  spec to = folded_offset(text, end)
+  claim from <= to <= folded(text).size and folded(text)[from..to] == folded(text[start..end])
+
+  folds_in_two(text, end)
+  folds_in_two(text[..end], start)
+}
+
+// The character at `start` takes up just its folded bytes in the folded text.
+proof fn folds_to_one_char(text: Str, start: Int, char: Char) {
+  spec end = start + char.utf8_size()
+
+  require text.is_boundary(start) and text.is_boundary(end)
+  require text.bytes[start..end] == "{char}".bytes
+
+  spec from = folded_offset(text, start)
+  spec to = folded_offset(text, end)
+  claim to == from + unicode.fold_char(char).utf8_size()
+  claim every at in from + 1..to { not folded(text).is_boundary(at) }
+
+  folds_in_place(text, start, end)
+  bytes = "{unicode.fold_char(char)}".bytes
+  prove folded(text[start..end]) == bytes
+  prove every i in 1..bytes.size { is_continuation_byte(bytes, i) }
+}
+
 // Each character folds to just one.
 proof fn folding_keeps_the_count(text: Str) {
   require text.size <= Size.max_items()

@@ -1,4 +1,5 @@
-// Why `occurrences` misses nothing when it skips a search, and no slip overlaps what it finds.
+// Why `occurrences` misses nothing when it skips a search or folds the text, and no slip overlaps
+// what it finds.
 
 part of typos
 
@@ -25,6 +26,59 @@ proof fn repeats_with_the_text(text: [u8], word: [u8], first: Int, second: Int) 
   gap = second - first
   prove every at in second..second + gap + 1 {
     appears_at(text, word, at) == appears_at(text, word, at - gap)
+  }
+}
+
+// The matches in the folded text are just the word's occurrences in any case, in the same order.
+proof fn matches_unfold(text: Str, word: Str, matches: [Span], offsets: [Size], spans: [Span]) {
+  spec folded_text = unicode.folded(text)
+  spec folded_word = unicode.folded(word)
+
+  require casing.unfold_up_to(offsets, text, text.size) and offsets.size == folded_text.size + 1
+  require every found in matches {
+    found.start < found.end
+      and folded_text.is_boundary(found.start)
+      and folded_text.is_boundary(found.end)
+      and folded_text[found.start..found.end] == folded_word
+  }
+
+  require every start in 0..folded_text.size {
+    if not folded_word.is_empty() and appears_at(folded_text, folded_word, start) {
+      any found in matches { found.start == start }
+    }
+  }
+
+  require every i in 1..matches.size { matches[i - 1].start < matches[i].start }
+  require spans.size == matches.size and every i, span in spans {
+    span.start == offsets[matches[i].start] and span.end == offsets[matches[i].end]
+  }
+
+  claim every span: Span { spans.has(span) == is_occurrence(span, text, word, true) }
+  claim every i in 1..spans.size { spans[i - 1].start < spans[i].start }
+
+  prove word.is_empty() == folded_word.is_empty()
+  prove every i, span in spans {
+    text.is_boundary(span.start)
+      and text.is_boundary(span.end)
+      and folded_offset(text, span.start) == matches[i].start
+      and folded_offset(text, span.end) == matches[i].end
+  }
+
+  prove every span in spans { is_occurrence(span, text, word, true) } by {
+    casing.folds_in_place(text, min(span.start, span.end), max(span.start, span.end))
+  }
+
+  prove every span: Span {
+    if is_occurrence(span, text, word, true) { spans.has(span) }
+  } by {
+    casing.folds_in_place(text, span.start, span.end)
+    prove appears_at(folded_text, folded_word, folded_offset(text, span.start))
+  }
+
+  prove every i in 1..spans.size { spans[i - 1].start < spans[i].start } by {
+    if spans[i].start <= spans[i - 1].start {
+      casing.folds_in_place(text, spans[i].start, spans[i - 1].start)
+    }
   }
 }
 

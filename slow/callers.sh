@@ -64,7 +64,7 @@ fn main() {
   ignore_case = Random.below(2) == 0
   layout = [typos.qwerty, typos.dvorak, typos.qwertz, typos.azerty][Random.below(4)]
   mix = typos.Mix.only(typos.Kind.all)
-  protected = typos.occurrences(text, "Zoe")
+  protected = typos.occurrences(text, "Zoe", ignore_case)
 
   var results = typos.misspellings(text, layout, 2, 1, 7, protected, mix, [], ignore_case)
   results.push(typos.mistype(text, layout, 1, [7], protected, mix, ignore_case))

@@ -62,7 +62,7 @@ test "slips never add up to only a change of case" {
   }
 }
 
-test "a word is still only protected in the case that's given" (numbers: [u64; 9]) {
+test "a word that's found byte for byte is only protected in that case" (numbers: [u64; 9]) {
   expect mistype("Z,z", qwerty, 9, numbers, occurrences("Z,z", "Z"), drops, true).text == "Z,"
 }
 
