@@ -2,7 +2,6 @@
 
 ## Open questions about the spec
 - `Mix.only(Kind.all)` asks for every kind, so it turns `swapped_keys` on, and gives other results than it did with nine kinds. That's an exception to rule 17, since the package can't tell it from a list that names all ten. Leaving `:swapped_keys` out of the list gives the earlier results. Does any saved test of yours build its mix from `Kind.all`?
-- With case ignored, two slips that each change more than case can add up to only a change of case, as repeating the "O" of "Oops" and dropping the "o" would. The ticket doesn't say what to do. Rules 2 and 11 forbid it, so "the same character comes next" ignores case too, and "Oops" has the places that "oops" has. That also rules out a few harmless slips, such as the extra "R" in "FRr" for "Fr", just as "frr" is only ever a repeated key. Is that what you want?
 
 ## Rules that must always hold
 1. Undoing the recorded slips gives me my text back exactly.
@@ -22,6 +21,7 @@
 15. Unless I ask to ignore case, every call gives just what it did before there was such a setting.
 16. A program that uses this package as README.md shows can be released.
 17. The calls that I've already written give exactly what they did, for the same numbers. So `swapped_keys` has no weight unless I give it one.
+18. With case ignored, "the same character comes next" ignores case too. Otherwise two slips could add up to only a change of case, as repeating the "O" of "Oops" and dropping the "o" would. That also rules out a few harmless slips, such as the extra "R" in "FRr" for "Fr".
 
 ## Other rules
 - Both kinds of "swapped hands" are made. In `swapped_hands` the two hands land in the wrong order ("the" becomes "teh"), and in `mirrored_key` the wrong hand makes the right movement ("kind" becomes "dind").
