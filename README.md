@@ -216,6 +216,14 @@ fn main() {
 
 Every key of this keypad is under the right hand, so its digits only change places if `swapped_keys` has a weight.
 
+## Limits
+- **A word isn't found where its accents are encoded another way,** even with case ignored. "Zoë" with a one-code-point "ë" doesn't match "Zoë" with a combining mark, which may then slip. Normalize the text and the word the same way first.
+- **Text that the layout can't type comes back clean.** "привет" has no misspellings on QWERTY, so a wrong layout flatters your score unless you count the slips.
+- **Ignoring case lets Turkish changes of case through,** since simple folding doesn't pair "İ" with "i", or "I" with "ı". On a Turkish layout, "İzmir" can still become "izmir". For the same reason, `occurrences` doesn't find "izmir" in "İzmir".
+- **Ignoring case loses a few real misspellings,** such as "lyd" for "Lloyd" with two slips. It can lose one with a single slip too, beside a margin or a combining mark. With "ps" protected, "Oops" never becomes "ops". On AZERTY, no misspelling of "Ft", U+0301, "k" with one slip begins with "Ftt" in any case.
+- **Some slips test nothing in a search box.** One may only double a space, or leave an empty text, as dropping the key of "M" does. `misspellings` can `avoid` such texts, but with `mistype` you'd have to turn off the whole kind.
+- **Only memory limits a list of misspellings.** A request for more than will fit isn't refused, so see [Speed](#speed) before you ask for them all.
+
 ## What's proved
 Of `mistype` and `undo`, for every text, layout, budget, mix and list of numbers, with case ignored or not:
 - Undoing all of the recorded slips restores the original exactly. Undoing any that you pick succeeds, and gives the original with just the other slips in it.
@@ -238,7 +246,7 @@ Of `misspellings`, for every request:
 With case ignored, for both calls:
 - No slip only changes case, and together they never give your text in another case.
 - No text in a list differs only in case from another in it, or from one that you avoid. So "every text" above means each in just one case.
-- The rules above on how many you get still hold. Just two more sorts of slip are ruled out: one that only changes case, and one that drops or adds a letter before the same letter in another case. The second costs a few real misspellings, such as "lyd" for "Lloyd" with two slips.
+- The rules above on how many you get still hold. Just two more sorts of slip are ruled out: one that only changes case, and one that drops or adds a letter before the same letter in another case. The second costs [a few real misspellings](#limits).
 
 For every text and word, and every list of rows:
 - `occurrences` returns every place where the word appears, once each and from left to right, and nothing else. That's byte for byte, or in any case if you ask it to ignore case. Each span is whole characters of your text, and an empty word has none.
@@ -266,7 +274,7 @@ These are only tested:
 Results are also compared with a separate, plain model, on every key of every built-in layout. So are whole lists of misspellings, for short texts. Both are compared with case ignored and not.
 
 ## Speed
-A short query takes about a microsecond. A megabyte of text takes about 0.1 s and 150 MB of memory, or 2 s if every place is to slip, so pass a large corpus a record or a paragraph at a time. Undoing a million slips in one call takes about 0.1 s, or 0.3 s if the picks are shuffled. Each call of `undo` copies the text and the remaining slips, so pick many at once on a long text.
+A short query takes about a microsecond. A megabyte of text takes about 0.1 s and 150 MB of memory, or 2 s if every place is to slip, so pass a large corpus a record or a paragraph at a time. Undoing a million slips in one call takes about 0.1 s, or 0.3 s if the picks are shuffled. Each call of `undo` copies the text and the remaining slips, so pick many at once on a long text. Finding a word in a megabyte takes under 0.1 s, with case ignored or not.
 
 A list of misspellings costs by how many come up, avoided or not, and by the length of the text. Asking for more than exist adds next to nothing. Ignoring case adds about 0.7 s for each megabyte of text, and little otherwise.
 

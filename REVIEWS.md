@@ -1,4 +1,5 @@
 # Reviews
+Nothing below is still open. A caller can now be released, keys under one hand can be swapped, and a word can be found in any case. The owner kept the other gaps as limits, which README.md gives.
 
 ## 2027-01-09, of b25d6a5
 **No bug found.**
