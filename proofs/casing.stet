@@ -24,7 +24,6 @@ pub proof fn folds_in_place(text: Str, start: Int, end: Int) {
   spec to = folded_offset(text, end)
   claim from <= to <= folded(text).size and folded(text)[from..to] == folded(text[start..end])
 
-  folds_in_two(text, end)
   folds_in_two(text[..end], start)
 }
 

@@ -57,21 +57,16 @@ proof fn matches_unfold(text: Str, word: Str, matches: [Span], offsets: [Size], 
   claim every i in 1..spans.size { spans[i - 1].start < spans[i].start }
 
   prove word.is_empty() == folded_word.is_empty()
-  prove every i, span in spans {
-    text.is_boundary(span.start)
-      and text.is_boundary(span.end)
-      and folded_offset(text, span.start) == matches[i].start
-      and folded_offset(text, span.end) == matches[i].end
-  }
 
+  // Each match is what some whole characters of the text folded to.
   prove every span in spans { is_occurrence(span, text, word, true) } by {
     casing.folds_in_place(text, min(span.start, span.end), max(span.start, span.end))
   }
 
+  // Each occurrence folds to a match.
   prove every span: Span {
     if is_occurrence(span, text, word, true) { spans.has(span) }
   } by {
-    casing.folds_in_place(text, span.start, span.end)
     prove appears_at(folded_text, folded_word, folded_offset(text, span.start))
   }
 
