@@ -1,7 +1,7 @@
 # Notes
 
 ## Open questions about the spec
-- `Mix.only(Kind.all)` asks for every kind, so it turns `swapped_keys` on, and gives other results than it did with nine kinds. That's an exception to rule 17, since the package can't tell it from a list that names all ten. Leaving `:swapped_keys` out of the list gives the earlier results. Does any saved test of yours build its mix from `Kind.all`?
+- `Mix.only(Kind.all)` asks for every kind, so it turns `swapped_keys` on, and gives other results than it did with nine kinds. That's an exception to rules 15 and 17, since the package can't tell it from a list that names all ten. Leaving `:swapped_keys` out of the list gives the earlier results. Does any saved test of yours build its mix from `Kind.all`?
 
 ## Rules that must always hold
 1. Undoing the recorded slips gives me my text back exactly.

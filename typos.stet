@@ -275,6 +275,18 @@ pub fn occurrences(text: Str, part: Str, ignore_case: Bool = false) -> List<Span
     result.has(span) == is_occurrence(span, text, part, ignore_case)
   }
 
+  // Ignoring case loses no place where it appears byte for byte.
+  claim every start in 0..text.size {
+    if not part.is_empty() and appears_at(text, part, start) {
+      any span in result { span.start == start }
+    }
+  } by {
+    if not part.is_empty() and appears_at(text, part, start) {
+      utf8_match(text, part, start)
+      prove is_occurrence(Span { start, end: start + part.size }, text, part, ignore_case)
+    }
+  }
+
   // They're from left to right, and none comes twice.
   claim every i in 1..result.size { result[i - 1].start < result[i].start }
 
