@@ -223,6 +223,7 @@ Every key of this keypad is under the right hand, so its digits only change plac
 - **Ignoring case loses a few real misspellings,** such as "lyd" for "Lloyd" with two slips. It can lose one with a single slip too, beside a margin or a combining mark. With "ps" protected, "Oops" never becomes "ops". On AZERTY, no misspelling of "Ft", U+0301, "k" with one slip begins with "Ftt" in any case.
 - **Some slips test nothing in a search box.** One may only double a space, or leave an empty text, as dropping the key of "M" does. `misspellings` can `avoid` such texts, but with `mistype` you'd have to turn off the whole kind.
 - **Only memory limits a list of misspellings.** A request for more than will fit isn't refused, so see [Speed](#speed) before you ask for them all.
+- **A program that says `must not panic` can't be released if it calls `mistype` or `misspellings`,** since Stet reports the run-time checks that remain in them. One that says `must only panic explicitly` can.
 
 ## What's proved
 Of `mistype` and `undo`, for every text, layout, budget, mix and list of numbers, with case ignored or not:
