@@ -139,6 +139,17 @@ test "a list never has my own text in another case" {
   }
 }
 
+test "no letter is dropped before itself in another case, even one in a margin" (number: u64) {
+  expect texts(misspellings("Lloyd", qwerty, 2, billion, number, mix: drops))
+    == ["Lly", "Lod", "Loy", "lod", "loy", "lyd"]
+  expect texts(misspellings("Lloyd", qwerty, 2, billion, number, mix: drops, ignore_case: true))
+    == ["Lly", "Lod", "Loy"]
+
+  ps = occurrences("Oops", "ps")
+  expect texts(misspellings("Oops", qwerty, 1, billion, number, ps, drops)) == ["ops"]
+  expect misspellings("Oops", qwerty, 1, billion, number, ps, drops, ignore_case: true).is_empty()
+}
+
 test "the refusals are as they were" {
   cut = [Span { start: 0, end: 2 }]
   expect mistype("Né", qwerty, 2, [7], ignore_case: true) fails :too_few_numbers

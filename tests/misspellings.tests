@@ -1,7 +1,8 @@
 // Lists of misspellings, as a caller sees them.
 
 import typos {
-  BadSlipCount, Mistyped, Mix, RequestError, Span, azerty, misspellings, occurrences, qwerty, undo,
+  BadSlipCount, Layout, Mistyped, Mix, RequestError, Span, azerty, misspellings, mistype,
+  occurrences, qwerty, undo,
 }
 
 const billion = 1_000_000_000
@@ -68,6 +69,46 @@ test "protected spans and their margins are left alone" (number: u64) {
   slips_each = each(1..=5)
   expect misspellings("$100", qwerty, slips_each, 10, number, occurrences("$100", "100")).is_empty()
   expect misspellings("", qwerty, slips_each, 10, number).is_empty()
+}
+
+test "a layout with no rows is accepted, and types only the space" (number: u64) {
+  bare = Layout.new([])
+  expect bare.keystrokes.map(stroke => stroke.char) == [' ']
+  expect are_just(misspellings("a b", bare, 1, billion, number), ["ab", "a  b"])
+  expect misspellings("a b", bare, 2, billion, number).is_empty()
+}
+
+test "with every weight 0, nothing slips, but the numbers are still needed" (numbers: [u64; 3]) {
+  zeros = Mix.only([])
+  expect mistype("shoes", qwerty, 3, numbers, mix: zeros) == Mistyped { text: "shoes", slips: [] }
+  expect misspellings("shoes", qwerty, 1, billion, numbers[0], mix: zeros).is_empty()
+  expect mistype("shoes", qwerty, 3, numbers[..2], mix: zeros) fails :too_few_numbers
+}
+
+test "in another alphabet only the space slips, unless it's a margin" (number: u64) {
+  expect misspellings("привет", qwerty, 1, billion, number).is_empty()
+
+  text = "привет мир"
+  expect are_just(misspellings(text, qwerty, 1, billion, number), ["приветмир", "привет  мир"])
+
+  word = occurrences(text, "МИР", ignore_case: true)
+  expect misspellings(text, qwerty, 1, billion, number, word).is_empty()
+}
+
+test "dropping the only key leaves the empty text, which undoes and can be avoided" (number: u64) {
+  mistyped = mistype("M", qwerty, 1, [number], mix: drops)
+  expect mistyped.text == ""
+  expect mistyped.slips.map(slip => slip.span) == [Span { start: 0, end: 1 }]
+  expect undo(mistyped, mistyped.slips).text == "M"
+
+  expect are_just(misspellings("M", qwerty, 1, billion, number, mix: drops), [""])
+  expect misspellings("M", qwerty, 1, billion, number, mix: drops, avoid: [""]).is_empty()
+}
+
+test "what comes next is the next code point, whatever the text looks like" (number: u64) {
+  expect are_just(misspellings("e\u{e9}", qwerty, 1, billion, number, mix: drops), ["\u{e9}"])
+  expect are_just(misspellings("e\u{e9}", azerty, 1, billion, number, mix: drops), ["e", "\u{e9}"])
+  expect misspellings("ee\u{301}", qwerty, 1, billion, number, mix: drops).is_empty()
 }
 
 test "very unlikely misspellings are all there, after the likely ones" {

@@ -33,3 +33,10 @@ test "the same numbers give the results that users have saved" {
 
   expect codec.hex(sha256.sha256(results)[..8]) == "276e5b687221fdf3"
 }
+
+test "the same numbers give the same slips when swapped_keys has a weight" {
+  mistyped = mistype("John Smith, 12345", qwerty, 3, [10, 20, 30], mix: Mix { swapped_keys: 30 })
+  expect mistyped.text == "Jhonh Smith, 22345"
+  expect mistyped.slips.map(slip => (slip.kind, slip.span.start, slip.span.end, slip.typed))
+    == [(:swapped_keys, 1, 3, "ho"), (:extra_key, 3, 4, "nh"), (:neighboring_key, 12, 13, "2")]
+}

@@ -1,7 +1,8 @@
 // Keys that change places, as a caller sees them.
 
 import typos {
-  Kind, Layout, Mistyped, Mix, Row, Slip, Span, misspellings, mistype, occurrences, qwerty, undo,
+  Kind, Layout, Mistyped, Mix, Row, Slip, Span, dvorak, misspellings, mistype, occurrences, qwerty,
+  undo,
 }
 
 import ./keyboards { Board }
@@ -39,6 +40,14 @@ test "any two different keys change places, by the one kind that their hands cal
   }
 
   expect made == expected and listed == expected
+}
+
+test "the layout decides which kind a swap is" (number: u64) {
+  mix = Mix.only([:swapped_hands, :swapped_keys])
+  (layout, jhon) = each((qwerty, Kind.swapped_keys), (dvorak, Kind.swapped_hands))
+  list = misspellings("John", layout, 1, billion, number, mix: mix)
+  expect list.map(mistyped => (mistyped.text, mistyped.slips[0].kind)).sorted_by(pair => pair.0)
+    == [("Jhon", jhon), ("Jonh", :swapped_keys), ("oJhn", :swapped_keys)]
 }
 
 test "a swap is recorded, undoes, and overlaps no other" (number: u64) {
