@@ -5,7 +5,7 @@ part proofs/presses
 import unicode
 
 import ./keyboard { Keystroke, Layout }
-import ./record { Span }
+import ./record { Slip, Span }
 
 // A keystroke, and the bytes of the text that it types.
 pub data Press { stroke: Keystroke, span: Span }

@@ -227,6 +227,11 @@ fn Slip.is_known_as(self, pick: Slip) -> Bool {
 // The starts are compared too, since a caller's span may be empty or backwards.
 fn Span.is_after(self, other: Span) -> Bool { other.start < @start and other.end <= @start }
 
+// The span is inside the text, and cuts no character in two.
+pub spec fn is_whole(span: Span, text: Str) -> Bool {
+  span.start <= span.end and text.is_boundary(span.start) and text.is_boundary(span.end)
+}
+
 // The slips are in order, none comes twice, and the text has what each says was typed.
 pub spec fn can_be_undone(slips: [Slip], typed: Str) -> Bool {
   every i in 0..slips.size { is_in_place(slips, i, typed) }

@@ -5,13 +5,13 @@
 
 pub module
 
-part proofs/canceling, proofs/occurrences
+part proofs/canceling
 
 must only panic explicitly
 
 import unicode
 
-import ./casing { are_same, folded_offset, is_among }
+import ./casing { are_same, is_among }
 import ./eligibility { is_misspelling, may_follow, no_place_remains }
 import ./keyboard
 import ./layouts
@@ -20,9 +20,10 @@ import ./planner { Job }
 import ./presses { is_clear_of, is_plain, open_presses, spares_broken_clusters, spares_margins }
 import ./race
 import ./record {
-  among, are_picked_from, are_same_slips, explains, is_one_of, other_than, with_slips,
+  among, are_picked_from, are_same_slips, explains, is_one_of, is_whole, other_than, with_slips,
 }
 import ./rules { reach, stands_out, stands_out_without_case, is_as_labeled }
+import ./search { is_occurrence }
 
 pub type Hand = keyboard.Hand
 pub type Key = keyboard.Key
@@ -260,12 +261,7 @@ fn check_spans(spans: [Span], text: Str) fails RequestError {
   }
 }
 
-// The span is inside the text, and cuts no character in two.
-spec fn is_whole(span: Span, text: Str) -> Bool {
-  span.start <= span.end and text.is_boundary(span.start) and text.is_boundary(span.end)
-}
-
-// Returns every place where `part` appears in `text`, for `mistype` to protect. They may overlap.
+// Returns every place where `part` appears in `text`, for you to protect. They may overlap.
 //
 // With `ignore_case`, it's found in any case, so a span may have more or fewer bytes than `part`.
 pub fn occurrences(text: Str, part: Str, ignore_case: Bool = false) -> List<Span> {
@@ -294,71 +290,7 @@ pub fn occurrences(text: Str, part: Str, ignore_case: Bool = false) -> List<Span
     if is_occurrence(span, text, part, false) { appears_at(text, part, span.start) }
   }
 
-  if not ignore_case { return exact_occurrences(text, part) }
-
-  matches = exact_occurrences(unicode.fold_simple(text), unicode.fold_simple(part))
-  offsets = casing.unfolded_offsets(text)
-  spans = matches.map(span => Span { start: offsets[span.start], end: offsets[span.end] })
-  proof matches_unfold(text, part, matches, offsets, spans)
-  spans
-}
-
-fn exact_occurrences(text: Str, part: Str) -> List<Span> {
-  claim every span in result { is_occurrence(span, text, part, false) }
-  claim every start in 0..text.size {
-    if not part.is_empty() and appears_at(text, part, start) {
-      any span in result { span.start == start }
-    }
-  }
-
-  claim every i in 1..result.size { result[i - 1].start < result[i].start }
-
-  var spans = List<Span>()
-  if part.is_empty() { return spans }
-
-  var next = text.bytes.find_bytes(part)
-  while next is some(start) {
-    invariant if next is some(at) { appears_at(text, part, at) }
-    invariant every span in spans {
-      is_occurrence(span, text, part, false) and span.start < (next else text.size)
-    }
-
-    // Nothing before `next` has been missed.
-    invariant every at in 0..(next else text.size) {
-      if appears_at(text, part, at) {
-        any span in spans { span.start == at }
-      }
-    }
-
-    invariant if next is some(at) and spans.last() is some(last) {
-      are_in_a_row(text, part, last.start, at)
-    }
-
-    decreases text.size - (next else text.size)
-
-    // Where the text goes on as it did after the last match, the next is as far on again. Searching
-    // there would read all of `part` for each match, however much they overlap.
-    end = start + part.size
-    if spans.last() is some(last) and text.bytes[end..].starts_with(text.bytes[last.end..end]) {
-      proof repeats_with_the_text(text, part, last.start, start)
-      next = start + (start - last.start)
-    } else {
-      next = text.bytes[start + 1..].find_bytes(part).map(offset => start + 1 + offset)
-      prove if next is some(at) { are_in_a_row(text, part, start, at) }
-    }
-
-    proof utf8_match(text, part, start)
-    spans.push(Span { start, end })
-  }
-
-  spans
-}
-
-// The span holds just `part`, and is whole characters, so `mistype` accepts it.
-spec fn is_occurrence(span: Span, text: Str, part: Str, ignore_case: Bool) -> Bool {
-  not part.is_empty()
-    and is_whole(span, text)
-    and are_same(text.bytes[span.start..span.end], part, ignore_case)
+  if ignore_case { search.find_ignoring_case(text, part) } else { search.find_exact(text, part) }
 }
 
 // No slip includes a byte of the word, wherever it appears.
@@ -389,7 +321,7 @@ pub proof fn protected_words_are_untouched(
   } by {
     found = occurrences(text, word, in_any_case)
     if mistype(text, layout, budget, numbers, found, mix, ignore_case) returns mistyped {
-      clear_slips_are_apart(mistyped.slips, found)
+      presses.clear_slips_are_apart(mistyped.slips, found)
     }
   }
 }
@@ -417,7 +349,7 @@ pub proof fn misspellings_spare_protected_words(
     if misspellings(
       text, layout, slips_each, count, number, spans, mix, avoid, ignore_case,
     ) returns list {
-      if list.get(at) is some(mistyped) { clear_slips_are_apart(mistyped.slips, spans) }
+      if list.get(at) is some(mistyped) { presses.clear_slips_are_apart(mistyped.slips, spans) }
     }
   }
 }

@@ -52,3 +52,22 @@ proof fn one_byte_is_margin_enough(span: Span, text: Str, protected: [Span]) {
     }
   }
 }
+
+pub proof fn clear_slips_are_apart(slips: [Slip], spans: [Span]) {
+  require every slip in slips {
+    slip.span.start < slip.span.end and is_clear_of(slip.span, spans)
+  }
+
+  require every span in spans { span.start < span.end }
+  claim every slip in slips {
+    every span in spans { span.end <= slip.span.start or slip.span.end <= span.start }
+  }
+
+  // If a slip overlapped a span, it would do so where the later of them starts.
+  prove every slip in slips {
+    every span in spans {
+      byte = max(slip.span.start, span.start)
+      if byte < slip.span.end { not is_in_any(byte, spans) }
+    }
+  }
+}

@@ -1,7 +1,6 @@
-// Why `occurrences` misses nothing when it skips a search or folds the text, and no slip overlaps
-// what it finds.
+// Why no match is missed when a search is skipped, or the text is folded.
 
-part of typos
+part of search
 
 // The word appears at both places, and nowhere between them.
 spec fn are_in_a_row(text: [u8], word: [u8], first: Int, second: Int) -> Bool {
@@ -73,25 +72,6 @@ proof fn matches_unfold(text: Str, word: Str, matches: [Span], offsets: [Size], 
   prove every i in 1..spans.size { spans[i - 1].start < spans[i].start } by {
     if spans[i].start <= spans[i - 1].start {
       casing.folds_in_place(text, spans[i].start, spans[i - 1].start)
-    }
-  }
-}
-
-proof fn clear_slips_are_apart(slips: [Slip], spans: [Span]) {
-  require every slip in slips {
-    slip.span.start < slip.span.end and is_clear_of(slip.span, spans)
-  }
-
-  require every span in spans { span.start < span.end }
-  claim every slip in slips {
-    every span in spans { span.end <= slip.span.start or slip.span.end <= span.start }
-  }
-
-  // If a slip overlapped a span, it would do so where the later of them starts.
-  prove every slip in slips {
-    every span in spans {
-      byte = max(slip.span.start, span.start)
-      if byte < slip.span.end { not presses.is_in_any(byte, spans) }
     }
   }
 }
