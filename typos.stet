@@ -1,15 +1,15 @@
 // Adds believable typing mistakes to clean text, and keeps an exact record of each one.
 //
 // Call `mistype` to make the mistakes, or `misspellings` for many different results at once, and
-// `undo` to take them out again. Every offset is in bytes.
+// `undo` to take them out again. `occurrences` finds a word to protect. Every offset is in bytes.
+//
+// Each call's promises are its claims. Those that take two calls to state are in theorems.stet.
 
 pub module
 
-part proofs/canceling
+part theorems
 
 must only panic explicitly
-
-import unicode
 
 import ./casing { are_same, is_among }
 import ./eligibility { is_misspelling, may_follow, no_place_remains }
@@ -18,11 +18,12 @@ import ./layouts
 import ./mix
 import ./planner { Job }
 import ./presses { is_clear_of, is_plain, open_presses, spares_broken_clusters, spares_margins }
+import ./proofs/canceling
 import ./race
 import ./record {
   among, are_picked_from, are_same_slips, explains, is_one_of, is_whole, other_than, with_slips,
 }
-import ./rules { reach, stands_out, stands_out_without_case, is_as_labeled }
+import ./rules { stands_out, stands_out_without_case, is_as_labeled }
 import ./search { is_occurrence }
 
 pub type Hand = keyboard.Hand
@@ -162,24 +163,8 @@ pub fn mistype(
     eligibility.no_place_is_missed(job, plan, mistyped.slips)
   }
 
-  proof first_slip_shows(mistyped.slips, text, mistyped.text)
-  proof if ignore_case {
-    first_slip_shows_without_case(mistyped.slips, text, mistyped.text)
-  }
-
+  proof canceling.slips_never_cancel(mistyped.slips, text, mistyped.text, ignore_case)
   mistyped
-}
-
-// The texts part ways at the first slip, before any other can make up for it.
-proof fn first_slip_shows(slips: [Slip], original: Str, typed: Str) {
-  require explains(slips, original, typed)
-  require if slips.first() is some(slip) {
-    slip.typed != slip.intended
-      and stands_out(slip.intended, slip.typed, original.bytes[slip.span.end..], slip.kind)
-      and (slips.size == 1 or reach(slip.kind, slip.span) <= slips[1].span.start)
-  }
-
-  claim (typed == original) == slips.is_empty()
 }
 
 // Returns `count` different misspellings of `text`, or all that there are if that's fewer. Each has
@@ -245,10 +230,7 @@ pub fn misspellings(
   job = Job { text, layout, protected, presses, mix, ignore_case }
   list = race.run(job, slips_each, count, number, avoid)
   prove every mistyped in list { not are_same(mistyped.text, text, ignore_case) } by {
-    first_slip_shows(mistyped.slips, text, mistyped.text)
-    if ignore_case {
-      first_slip_shows_without_case(mistyped.slips, text, mistyped.text)
-    }
+    canceling.slips_never_cancel(mistyped.slips, text, mistyped.text, ignore_case)
   }
 
   list
@@ -293,67 +275,6 @@ pub fn occurrences(text: Str, part: Str, ignore_case: Bool = false) -> List<Span
   if ignore_case { search.find_ignoring_case(text, part) } else { search.find_exact(text, part) }
 }
 
-// No slip includes a byte of the word, wherever it appears.
-spec fn spare_word(slips: [Slip], text: Str, word: Str, in_any_case: Bool) -> Bool {
-  every span: Span {
-    if is_occurrence(span, text, word, in_any_case) {
-      every slip in slips { span.end <= slip.span.start or slip.span.end <= span.start }
-    }
-  }
-}
-
-// A word that's protected by its `occurrences` is untouched, whether or not `mistype` ignores case
-// too.
-pub proof fn protected_words_are_untouched(
-  text: Str,
-  layout: Layout,
-  budget: Size,
-  numbers: [u64],
-  word: Str,
-  mix: Mix,
-  in_any_case: Bool,
-) {
-  claim every ignore_case: Bool {
-    spans = occurrences(text, word, in_any_case)
-    if mistype(text, layout, budget, numbers, spans, mix, ignore_case) returns mistyped {
-      spare_word(mistyped.slips, text, word, in_any_case)
-    }
-  } by {
-    found = occurrences(text, word, in_any_case)
-    if mistype(text, layout, budget, numbers, found, mix, ignore_case) returns mistyped {
-      presses.clear_slips_are_apart(mistyped.slips, found)
-    }
-  }
-}
-
-// The same goes for each misspelling in a list.
-pub proof fn misspellings_spare_protected_words(
-  text: Str,
-  layout: Layout,
-  slips_each: Int,
-  count: Size,
-  number: u64,
-  word: Str,
-  mix: Mix,
-  avoid: [Text],
-  ignore_case: Bool,
-  in_any_case: Bool,
-  at: Size,
-) {
-  spec spans = occurrences(text, word, in_any_case)
-  claim if misspellings(
-    text, layout, slips_each, count, number, spans, mix, avoid, ignore_case,
-  ) returns list {
-    if list.get(at) is some(mistyped) { spare_word(mistyped.slips, text, word, in_any_case) }
-  } by {
-    if misspellings(
-      text, layout, slips_each, count, number, spans, mix, avoid, ignore_case,
-    ) returns list {
-      if list.get(at) is some(mistyped) { presses.clear_slips_are_apart(mistyped.slips, spans) }
-    }
-  }
-}
-
 // Puts right the slips that you pick, in any order, and returns the text with just the others in
 // it. A pick's `typed_start` is ignored, so it may come from this result or an earlier one.
 //
@@ -395,133 +316,4 @@ pub fn undo(mistyped: Mistyped, picks: [Slip]) -> Mistyped fails Mismatch | Pick
   }
 
   record.undo(mistyped, picks)
-}
-
-pub proof fn undoing_restores_the_original(
-  text: Str,
-  layout: Layout,
-  budget: Size,
-  numbers: [u64],
-  protected: [Span],
-  mix: Mix,
-) {
-  claim every ignore_case: Bool {
-    if mistype(text, layout, budget, numbers, protected, mix, ignore_case) returns mistyped {
-      undo(mistyped, mistyped.slips).text == text
-    }
-  } by {
-    if mistype(text, layout, budget, numbers, protected, mix, ignore_case) returns mistyped {
-      record.all_can_be_undone(mistyped.slips, text, mistyped.text)
-    }
-  }
-}
-
-// Each misspelling goes back to the text at once, and meets what
-// `each_undoing_leaves_an_exact_record` needs to take it there in steps.
-pub proof fn misspellings_undo_to_the_original(
-  text: Str,
-  layout: Layout,
-  slips_each: Int,
-  count: Size,
-  number: u64,
-  protected: [Span],
-  mix: Mix,
-  avoid: [Text],
-  at: Size,
-) {
-  claim every ignore_case: Bool {
-    if misspellings(
-      text, layout, slips_each, count, number, protected, mix, avoid, ignore_case,
-    ) returns list {
-      if list.get(at) is some(mistyped) { undo(mistyped, mistyped.slips).text == text }
-    }
-  }
-}
-
-// Whatever `mistype` can make with its whole budget is in a full list, unless it's avoided. So this
-// would show if what's called a misspelling were too narrow.
-pub proof fn a_full_list_has_all_that_mistype_makes(
-  text: Str,
-  layout: Layout,
-  slips_each: Size,
-  count: Size,
-  number: u64,
-  numbers: [u64],
-  protected: [Span],
-  mix: Mix,
-  avoid: [Text],
-) {
-  claim every ignore_case: Bool {
-    if misspellings(
-      text, layout, slips_each, count, number, protected, mix, avoid, ignore_case,
-    ) returns list {
-      if mistype(text, layout, slips_each, numbers, protected, mix, ignore_case) returns made {
-        if list.size < count
-            and made.slips.size == slips_each
-            and not is_among(made.text, avoid, ignore_case) {
-          any mistyped in list { are_same(mistyped.text, made.text, ignore_case) }
-        }
-      }
-    }
-  }
-}
-
-// Asking for mistakes never gives plain text back clean, so long as keys may be dropped. This
-// doesn't go by what's called eligible, so it would show if that were too narrow to mean anything.
-pub proof fn plain_text_is_always_mistyped(
-  text: Str,
-  layout: Layout,
-  budget: Size,
-  numbers: [u64],
-  mix: Mix,
-) {
-  require not text.is_empty() and is_plain(text, layout) and budget > 0 and mix.dropped_key > 0
-  claim every ignore_case: Bool {
-    if mistype(text, layout, budget, numbers, [], mix, ignore_case) returns mistyped {
-      not are_same(mistyped.text, text, ignore_case)
-    }
-  } by {
-    eligibility.last_key_can_be_dropped(text, layout, mix, ignore_case)
-  }
-}
-
-// Whichever slips are picked, undoing them succeeds, and gives the original with just the others.
-pub proof fn undoing_some_leaves_the_others(
-  text: Str,
-  layout: Layout,
-  budget: Size,
-  numbers: [u64],
-  protected: [Span],
-  mix: Mix,
-  picked: [Slip],
-) {
-  claim every ignore_case: Bool {
-    if mistype(text, layout, budget, numbers, protected, mix, ignore_case) returns mistyped {
-      if are_picked_from(picked, mistyped.slips) {
-        undo(mistyped, picked).text.bytes == with_slips(text, other_than(mistyped.slips, picked))
-      }
-    }
-  } by {
-    if mistype(text, layout, budget, numbers, protected, mix, ignore_case) returns mistyped {
-      record.any_can_be_undone(mistyped.slips, text, mistyped.text, picked)
-    }
-  }
-}
-
-// `mistype` gives an exact record, and this takes one to the next, so it holds for any number of
-// steps, however the undoing is ordered and grouped.
-pub proof fn each_undoing_leaves_an_exact_record(text: Str, mistyped: Mistyped, picks: [Slip]) {
-  require explains(mistyped.slips, text, mistyped.text) and are_picked_from(picks, mistyped.slips)
-
-  spec left = other_than(mistyped.slips, picks)
-  claim undo(mistyped, picks) succeeds
-  claim if undo(mistyped, picks) returns next {
-    explains(next.slips, text, next.text)
-      and are_same_slips(next.slips, left)
-      and next.text.bytes == with_slips(text, left)
-      and (not left.is_empty() or next.text == text)
-  }
-
-  record.all_can_be_undone(mistyped.slips, text, mistyped.text)
-  record.any_can_be_undone(mistyped.slips, text, mistyped.text, picks)
 }

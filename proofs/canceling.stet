@@ -1,6 +1,39 @@
-// Why slips never add up to only a change of case.
+// Why slips never add up to no change, or to only a change of case if that's ignored.
 
-part of typos
+import unicode
+
+import ../casing { are_same }
+import ../record { Slip, explains }
+import ../rules { reach, stands_out, stands_out_without_case }
+
+pub proof fn slips_never_cancel(slips: [Slip], original: Str, typed: Str, ignore_case: Bool) {
+  require explains(slips, original, typed)
+  require if slips.first() is some(slip) {
+    rest = original.bytes[slip.span.end..]
+    slip.typed != slip.intended
+      and stands_out(slip.intended, slip.typed, rest, slip.kind)
+      and (not ignore_case or stands_out_without_case(slip.intended, slip.typed, rest, slip.kind))
+      and (slips.size == 1 or reach(slip.kind, slip.span) <= slips[1].span.start)
+  }
+
+  require max(original.size, typed.size) <= Size.max_items()
+  claim are_same(typed, original, ignore_case) == slips.is_empty()
+
+  first_slip_shows(slips, original, typed)
+  if ignore_case { first_slip_shows_without_case(slips, original, typed) }
+}
+
+// The texts part ways at the first slip, before any other can make up for it.
+proof fn first_slip_shows(slips: [Slip], original: Str, typed: Str) {
+  require explains(slips, original, typed)
+  require if slips.first() is some(slip) {
+    slip.typed != slip.intended
+      and stands_out(slip.intended, slip.typed, original.bytes[slip.span.end..], slip.kind)
+      and (slips.size == 1 or reach(slip.kind, slip.span) <= slips[1].span.start)
+  }
+
+  claim (typed == original) == slips.is_empty()
+}
 
 // The folded texts part ways at the first slip, as in `first_slip_shows`.
 proof fn first_slip_shows_without_case(slips: [Slip], original: Str, typed: Str) {
