@@ -97,32 +97,9 @@ pub fn carry_out(text: Str, plan: [Planned]) -> Mistyped {
   Mistyped { text: output, slips }
 }
 
-// Puts right the picked slips, and moves the others to where they are in the new text.
+// Puts right the picked slips, and moves the others to where they are in the new text. Its
+// claims are on `typos.undo`, where callers read them.
 pub fn undo(mistyped: Mistyped, picks: [Slip]) -> Mistyped fails Mismatch | PickError {
-  claim terminates
-  claim never panics
-  claim succeeds
-    == (can_be_undone(mistyped.slips, mistyped.text) and are_picked_from(picks, mistyped.slips))
-  claim if fails Mismatch { index } { not is_in_place(mistyped.slips, index, mistyped.text) }
-  claim if fails PickError.unknown_pick(index) { not is_one_of(picks[index], mistyped.slips) }
-  claim if fails PickError.repeated_pick(index) { is_one_of(picks[index], picks[..index]) }
-  claim if succeeds {
-    result.text.bytes == put_right(mistyped.text, among(mistyped.slips, picks))
-  }
-
-  // The other slips are kept, and if the record was exact, it still is.
-  claim if succeeds {
-    are_same_slips(result.slips, other_than(mistyped.slips, picks))
-  }
-
-  claim if succeeds {
-    every original: Str {
-      if explains(mistyped.slips, original, mistyped.text) {
-        explains(result.slips, original, result.text)
-      }
-    }
-  }
-
   check_slips(mistyped.slips, mistyped.text)
   is_picked = mark_picks(mistyped.slips, picks)
 
