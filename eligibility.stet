@@ -4,12 +4,11 @@
 
 part proofs/eligibility
 
+import ./job { Job }
 import ./keyboard { Layout }
 import ./mix { Mix }
-import ./planner { Job, is_eligible }
-import ./presses {
-  Press, are_presses_of, is_clear_of, is_open, is_plain, spares_broken_clusters, spares_margins,
-}
+import ./planner { is_eligible }
+import ./presses { Press, is_clear_of, is_open, is_plain, spares_broken_clusters, spares_margins }
 import ./record { Kind, Mistyped, Planned, Slip, Span, explains, follows }
 import ./rules {
   can_happen, can_show_without_case, is_as_labeled, stands_out, stands_out_without_case,

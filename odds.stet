@@ -8,7 +8,7 @@
 
 import random { Rng }
 
-import ./planner { Job }
+import ./job { Job }
 import ./record { Kind }
 import ./sites { Site }
 

@@ -1,9 +1,8 @@
 import ./layouts { qwerty }
 import ./mix { Mix }
-import ./presses { open_presses }
 
 fn with_odds(text: Str, mix: Mix, check: fn(Odds)) {
-  job = Job { text, layout: qwerty, protected: [], presses: open_presses(text, qwerty, []), mix }
+  job = Job.new(text, qwerty, [], mix, ignore_case: false)
   check(Odds.new(job, sites.find_all(job), 5))
 }
 

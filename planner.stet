@@ -2,25 +2,12 @@
 
 import random { Rng }
 
-import ./keyboard { Layout }
-import ./mix { Mix }
-import ./presses {
-  Press, are_presses_of, is_clear_of, is_open, spares_broken_clusters, spares_margins,
-}
+import ./job { Job }
+import ./presses { is_clear_of, spares_broken_clusters, spares_margins }
 import ./record { Kind, Planned, Span }
 import ./rules {
   Outcome, can_happen, can_show_without_case, can_type, reach, spelling, stands_out,
   stands_out_without_case, is_as_labeled,
-}
-
-// A text that's ready to be typed. A slip's place is the index of the first press that it involves.
-pub data Job {
-  text: Str,
-  layout: read Layout,
-  protected: [Span],
-  presses: [Press],
-  mix: Mix,
-  ignore_case: Bool = false,
 }
 
 // The slips chosen so far, and which bytes they've taken. There's one more byte than the text has,
@@ -33,7 +20,6 @@ type Chosen { slips: List<Planned>, is_taken: List<Bool> }
 
 // Plans a slip for each number, until no place is left. They're returned from left to right.
 pub fn plan(job: Job, numbers: [u64]) -> List<Planned> {
-  proved require is_ready(job)
   claim every slip in result { is_sound(job, slip) }
   claim every i in 1..result.size { comes_before(result[i - 1], result[i]) }
   claim result.size <= numbers.size
@@ -69,7 +55,7 @@ pub fn plan(job: Job, numbers: [u64]) -> List<Planned> {
 
 // Picks a kind by its weight, from those that have an eligible place, and then one of its places.
 fn draw(job: Job, chosen: Chosen, edit untried: List<List<Size>>, edit rng: Rng) -> Planned? {
-  proved require is_ready(job) and has_every_place(untried, job, chosen.slips)
+  proved require has_every_place(untried, job, chosen.slips)
   proved require chosen.is_taken.size == job.text.size + 1
   claim if result is some(slip) {
     is_sound(job, slip)
@@ -101,7 +87,7 @@ fn draw(job: Job, chosen: Chosen, edit untried: List<List<Size>>, edit rng: Rng)
 }
 
 fn slip_at(job: Job, chosen: Chosen, kind: Kind, place: Size, edit rng: Rng) -> Planned? {
-  proved require is_ready(job) and job.mix.weight(kind) > 0
+  proved require job.mix.weight(kind) > 0
   proved require chosen.is_taken.size == job.text.size + 1
   claim (result is not none) == is_eligible(job, kind, place, chosen.slips)
   claim if result is some(slip) {
@@ -120,7 +106,6 @@ fn slip_at(job: Job, chosen: Chosen, kind: Kind, place: Size, edit rng: Rng) -> 
 // Returns the bytes that a slip of this kind would cover here, unless its presses run out or have a
 // gap between them.
 pub fn unbroken_span(job: Job, kind: Kind, place: Size) -> Span? {
-  proved require is_ready(job)
   claim (result is not none) == is_unbroken(job, kind, place)
   claim if result is some(span) {
     span == span_at(job, kind, place) and span.start < span.end <= job.text.size
@@ -137,7 +122,7 @@ pub fn unbroken_span(job: Job, kind: Kind, place: Size) -> Span? {
 
 // Returns all that a slip of this kind could type here.
 pub fn outcomes_at(job: Job, kind: Kind, place: Size) -> List<Outcome> {
-  proved require is_ready(job) and job.mix.weight(kind) > 0 and is_unbroken(job, kind, place)
+  proved require job.mix.weight(kind) > 0 and is_unbroken(job, kind, place)
   claim result.is_empty() == not is_eligible(job, kind, place, [])
   claim every outcome in result {
     outcome.weight > 0
@@ -242,11 +227,6 @@ spec fn has_room(kind: Kind, span: Span, slips: [Planned]) -> Bool {
 }
 
 pub spec fn comes_before(a: Planned, b: Planned) -> Bool { reach(a.kind, a.span) <= b.span.start }
-
-pub spec fn is_ready(job: Job) -> Bool {
-  are_presses_of(job.presses, job.text, job.layout)
-    and every press in job.presses { is_open(press, job.text, job.layout, job.protected) }
-}
 
 // The rules that each slip has to meet by itself.
 pub spec fn is_sound(job: Job, slip: Planned) -> Bool {

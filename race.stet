@@ -14,9 +14,10 @@ part proofs/race
 import random { Rng }
 
 import ./casing { are_same, compared, is_among, key_of }
-import ./eligibility { has_every_press, is_misspelling }
+import ./eligibility { is_misspelling }
+import ./job { Job }
 import ./odds { Odds }
-import ./planner { Job, comes_before, is_ready, is_sound, outcomes_at, pick }
+import ./planner { comes_before, is_sound, outcomes_at, pick }
 import ./record { Mistyped, Planned, Slip, carry_out, follows }
 import ./rules
 import ./sites {
@@ -25,11 +26,11 @@ import ./sites {
 }
 
 // What stays the same through a race.
-type Course { job: Job, slips_each: Size, odds: Odds, cutoffs: List<Size> }
-  claim is_ready(@job) and @odds.ahead.size == @slips_each == @cutoffs.size
+type Course { job: read Job, slips_each: Size, odds: Odds, cutoffs: List<Size> }
+  claim @odds.ahead.size == @slips_each == @cutoffs.size
   claim are_in_order(@odds.sites) and every site in @odds.sites { is_site(site, @job) }
   claim every cutoff in @cutoffs { cutoff <= @odds.sites.size }
-  claim has_every_press(@job) and has_sites_before(@odds.sites, @job, @job.presses.size)
+  claim has_sites_before(@odds.sites, @job, @job.presses.size)
   claim cut_off_no_set(@cutoffs, @odds.sites)
 
 // The sets of slips that begin with `chosen`, and have their next slip at one of the sites
@@ -46,7 +47,7 @@ type Group {
 // Returns the first `count` texts to arrive that aren't in `avoid`, or all that there are. Of those
 // that count as the same, only the first is returned.
 pub fn run(job: Job, slips_each: Size, count: Size, number: u64, avoid: [Text]) -> List<Mistyped> {
-  proved require is_ready(job) and has_every_press(job) and 1 <= slips_each <= 5
+  proved require 1 <= slips_each <= 5
   claim result.size <= count and are_different(result, job.ignore_case)
   claim every mistyped in result {
     is_misspelling_for(job, mistyped, slips_each)

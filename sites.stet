@@ -2,9 +2,10 @@
 
 part proofs/sites
 
-import ./eligibility { has_every_press, is_allowed }
+import ./eligibility { is_allowed }
+import ./job { Job }
 import ./keyboard { Keystroke, Layout, differ_by_shift }
-import ./planner { Job, can_type_at, is_eligible, is_ready, outcomes_at, span_at, unbroken_span }
+import ./planner { can_type_at, is_eligible, outcomes_at, span_at, unbroken_span }
 import ./presses { Press, bytes_of, is_open }
 import ./record { Kind, Slip, Span }
 import ./rules { can_type, is_as_labeled, spelling, stands_out }
@@ -14,7 +15,6 @@ pub data Site { kind: Kind, place: Size, span: Span }
 
 // Returns every site, from left to right.
 pub fn find_all(job: Job) -> List<Site> {
-  proved require is_ready(job)
   claim every site in result { is_site(site, job) }
   claim are_in_order(result) and has_sites_before(result, job, job.presses.size)
 
@@ -34,7 +34,6 @@ pub fn find_all(job: Job) -> List<Site> {
 }
 
 fn site_at(job: Job, kind: Kind, place: Size) -> Site? {
-  proved require is_ready(job)
   claim (result is not none) == is_eligible(job, kind, place, [])
   claim if result is some(site) {
     site.kind == kind and site.place == place and is_site(site, job)

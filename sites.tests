@@ -1,10 +1,8 @@
 import ./layouts { qwerty }
 import ./mix { Mix }
-import ./presses { open_presses }
 
 fn sites_of(text: Str, mix: Mix, protected: [Span] = []) -> List<Site> {
-  presses = open_presses(text, qwerty, protected)
-  find_all(Job { text, layout: qwerty, protected, presses, mix })
+  find_all(Job.new(text, qwerty, protected, mix, ignore_case: false))
 }
 
 test "each kind that's wanted has a site wherever it's eligible, from left to right" {

@@ -13,11 +13,12 @@ must only panic explicitly
 
 import ./casing { are_same, is_among }
 import ./eligibility { is_misspelling, may_follow, no_place_remains }
+import ./job { Job }
 import ./keyboard
 import ./layouts
 import ./mix
-import ./planner { Job }
-import ./presses { is_clear_of, is_plain, open_presses, spares_broken_clusters, spares_margins }
+import ./planner
+import ./presses { is_clear_of, is_plain, spares_broken_clusters, spares_margins }
 import ./proofs/canceling
 import ./race
 import ./record {
@@ -153,8 +154,7 @@ pub fn mistype(
   if numbers.size < budget { fail :too_few_numbers }
   check_spans(protected, text)
 
-  presses = open_presses(text, layout, protected)
-  job = Job { text, layout, protected, presses, mix, ignore_case }
+  job = Job.new(text, layout, protected, mix, ignore_case)
   plan = planner.plan(job, numbers[..budget])
   mistyped = record.carry_out(text, plan)
   prove if plan.size < budget {
@@ -226,8 +226,7 @@ pub fn misspellings(
   if not (1 <= slips_each <= 5) { fail BadSlipCount { slips_each } }
   check_spans(protected, text)
 
-  presses = open_presses(text, layout, protected)
-  job = Job { text, layout, protected, presses, mix, ignore_case }
+  job = Job.new(text, layout, protected, mix, ignore_case)
   list = race.run(job, slips_each, count, number, avoid)
   prove every mistyped in list { not are_same(mistyped.text, text, ignore_case) } by {
     canceling.slips_never_cancel(mistyped.slips, text, mistyped.text, ignore_case)

@@ -3,7 +3,6 @@
 part of eligibility
 
 pub proof fn no_place_is_missed(job: Job, plan: [Planned], made: [Slip]) {
-  require has_every_press(job)
   require made.size == plan.size and every i, slip in made { follows(slip, plan[i]) }
   require every kind: Kind {
     every place in 0..job.presses.size { not is_eligible(job, kind, place, plan) }
@@ -24,7 +23,6 @@ pub proof fn no_place_is_missed(job: Job, plan: [Planned], made: [Slip]) {
 }
 
 proof fn place_is_taken(job: Job, plan: [Planned], made: [Slip], kind: Kind, run: [Press]) {
-  require has_every_press(job)
   require made.size == plan.size and every i, slip in made { follows(slip, plan[i]) }
   require every place in 0..job.presses.size { not is_eligible(job, kind, place, plan) }
   require job.mix.weight(kind) > 0
@@ -36,7 +34,6 @@ proof fn place_is_taken(job: Job, plan: [Planned], made: [Slip], kind: Kind, run
 
 // Presses that meet in the text are next to each other in the list, since none is empty.
 pub proof fn run_is_a_slice(job: Job, run: [Press], place: Int, count: Int) {
-  require are_presses_of(job.presses, job.text, job.layout)
   require every press in run { job.presses.has(press) }
   require every i in 1..run.size { run[i - 1].span.end == run[i].span.start }
   require 1 <= count <= run.size and job.presses.get(place) == run[0]
@@ -65,11 +62,5 @@ pub proof fn last_key_can_be_dropped(text: Str, layout: Layout, mix: Mix, ignore
     press = Press { stroke, span: Span { start: text.size - 1, end: text.size } }
     prove is_place_for(:dropped_key, [press], text, layout, [], ignore_case)
       and fits_among([], :dropped_key, [press])
-  }
-}
-
-pub spec fn has_every_press(job: Job) -> Bool {
-  are_presses_of(job.presses, job.text, job.layout) and every press: Press {
-    if is_open(press, job.text, job.layout, job.protected) { job.presses.has(press) }
   }
 }

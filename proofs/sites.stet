@@ -3,7 +3,7 @@
 part of sites
 
 pub proof fn allowed_slip_has_a_site(slip: Slip, sites: [Site], job: Job) {
-  require has_every_press(job) and has_sites_before(sites, job, job.presses.size)
+  require has_sites_before(sites, job, job.presses.size)
   require every site in sites { is_site(site, job) }
   require is_allowed(slip, job.text, job.layout, job.protected, job.mix, job.ignore_case)
   require slip.span.start < slip.span.end
@@ -64,7 +64,7 @@ proof fn label_names_its_keys(kind: Kind, intended: Str, typed: Str, rest: [u8],
 }
 
 proof fn keys_have_a_site(meant: [Keystroke], slip: Slip, sites: [Site], job: Job) {
-  require has_every_press(job) and has_sites_before(sites, job, job.presses.size)
+  require has_sites_before(sites, job, job.presses.size)
   require every site in sites { is_site(site, job) }
   require is_allowed(slip, job.text, job.layout, job.protected, job.mix, job.ignore_case)
   require slip.span.start < slip.span.end
