@@ -64,8 +64,7 @@ pub spec fn may_follow(kind: Kind, end: Int, next_start: Int) -> Bool {
   end < next_start or end == next_start and kind != :dropped_key
 }
 
-// It's an exact record of just this many slips, which meet every rule that `mistype` claims of its
-// own.
+// It's an exact record of just this many slips, each of which is allowed and may follow the last.
 pub spec fn is_misspelling(
   mistyped: Mistyped,
   text: Str,
@@ -84,6 +83,7 @@ pub spec fn is_misspelling(
     }
 }
 
+// All that one slip has to meet by itself, whichever call makes it.
 pub spec fn is_allowed(
   slip: Slip,
   text: Str,
@@ -97,10 +97,12 @@ pub spec fn is_allowed(
   rest = text.bytes[slip.span.end..]
   slip.typed != slip.intended
     and mix.weight(slip.kind) > 0
+    // What's protected keeps its bytes, and so does the code point on each side of it.
     and is_clear_of(slip.span, protected)
     and spares_margins(slip.span, text, protected)
     and spares_broken_clusters(slip.span, text, layout)
     and is_as_labeled(slip.kind, slip.intended, slip.typed, layout)
+    // No key is dropped before the same character, and no slip just types ahead what comes next.
     and stands_out(slip.intended, slip.typed, rest, slip.kind)
     and (not ignore_case or stands_out_without_case(slip.intended, slip.typed, rest, slip.kind))
 }

@@ -12,19 +12,18 @@ part theorems
 must only panic explicitly
 
 import ./casing { are_same, is_among }
-import ./eligibility { is_misspelling, may_follow, no_place_remains }
+import ./eligibility { is_allowed, is_misspelling, may_follow, no_place_remains }
 import ./job { Job }
 import ./keyboard
 import ./layouts
 import ./mix
 import ./planner
-import ./presses { is_clear_of, is_plain, spares_broken_clusters, spares_margins }
+import ./presses { is_plain }
 import ./proofs/canceling
 import ./race
 import ./record {
   among, are_picked_from, are_same_slips, explains, is_one_of, is_whole, other_than, with_slips,
 }
-import ./rules { stands_out, stands_out_without_case, is_as_labeled }
 import ./search { is_occurrence }
 
 pub type Hand = keyboard.Hand
@@ -95,57 +94,29 @@ pub fn mistype(
   claim if fails :too_few_numbers { numbers.size < budget }
   claim if fails :bad_span(span) { protected.has(span) and not is_whole(span, text) }
 
-  // The record is exact, and its slips don't overlap.
+  // The record is exact, and its slips don't overlap or start right after a dropped key.
   claim if succeeds { explains(result.slips, text, result.text) }
-  claim if succeeds {
-    every slip in result.slips {
-      slip.typed != slip.intended
-        and not slip.intended.is_empty()
-        and mix.weight(slip.kind) > 0
-        and is_clear_of(slip.span, protected)
-        and spares_broken_clusters(slip.span, text, layout)
-        and is_as_labeled(slip.kind, slip.intended, slip.typed, layout)
-    }
-  }
-
-  // What's protected still reads the same, since the character on each side of it is left alone
-  // too.
-  claim if succeeds {
-    every slip in result.slips { spares_margins(slip.span, text, protected) }
-  }
-
-  // The slips don't cancel each other.
-  claim if succeeds { (result.text == text) == result.slips.is_empty() }
-  claim if succeeds {
-    are_same(result.text, text, ignore_case) == result.slips.is_empty()
-  }
-
   claim if succeeds {
     every i in 1..result.slips.size {
       may_follow(result.slips[i - 1].kind, result.slips[i - 1].span.end, result.slips[i].span.start)
     }
   }
 
-  // No key is dropped before the same character, and no slip just types ahead what comes next.
+  // Each slip meets the rules in `is_allowed`, and replaces some text with what counts as another.
   claim if succeeds {
     every slip in result.slips {
-      stands_out(slip.intended, slip.typed, text.bytes[slip.span.end..], slip.kind)
+      is_allowed(slip, text, layout, protected, mix, ignore_case)
+        and not slip.intended.is_empty()
+        and not are_same(slip.typed, slip.intended, ignore_case)
     }
   }
 
-  // With case ignored, no slip only changes case, or drops or adds what comes next in another case.
-  claim if succeeds and ignore_case {
-    every slip in result.slips {
-      not are_same(slip.typed, slip.intended, ignore_case)
-        and stands_out_without_case(
-          slip.intended,
-          slip.typed,
-          text.bytes[slip.span.end..],
-          slip.kind,
-        )
-    }
+  // The slips don't cancel each other.
+  claim if succeeds {
+    are_same(result.text, text, ignore_case) == result.slips.is_empty()
   }
 
+  // There are as many as were asked for, unless no eligible place remains.
   claim if succeeds { result.slips.size <= budget }
   claim if succeeds and result.slips.size < budget {
     no_place_remains(text, layout, protected, mix, ignore_case, result.slips)
