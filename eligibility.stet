@@ -4,10 +4,8 @@
 
 part proofs/eligibility
 
-import ./job { Job }
 import ./keyboard { Layout }
 import ./mix { Mix }
-import ./planner { is_eligible }
 import ./presses { Press, is_clear_of, is_open, is_plain, spares_broken_clusters, spares_margins }
 import ./record { Kind, Mistyped, Planned, Slip, Span, explains, follows }
 import ./rules {

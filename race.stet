@@ -14,10 +14,11 @@ part proofs/race
 import random { Rng }
 
 import ./casing { are_same, compared, is_among, key_of }
+import ./chance { pick }
 import ./eligibility { is_misspelling }
 import ./job { Job }
 import ./odds { Odds }
-import ./planner { comes_before, is_sound, outcomes_at, pick }
+import ./places { comes_before, is_sound, outcomes_at }
 import ./record { Mistyped, Planned, Slip, carry_out, follows }
 import ./rules
 import ./sites {

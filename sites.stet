@@ -5,7 +5,7 @@ part proofs/sites
 import ./eligibility { is_allowed }
 import ./job { Job }
 import ./keyboard { Keystroke, Layout, differ_by_shift }
-import ./planner { can_type_at, is_eligible, outcomes_at, span_at, unbroken_span }
+import ./places { can_type_at, is_eligible, outcomes_at, span_at, unbroken_span }
 import ./presses { Press, bytes_of, is_open }
 import ./record { Kind, Slip, Span }
 import ./rules { can_type, is_as_labeled, spelling, stands_out }

@@ -2,6 +2,9 @@
 
 part of eligibility
 
+import ../job { Job }
+import ../places { is_eligible }
+
 pub proof fn no_place_is_missed(job: Job, plan: [Planned], made: [Slip]) {
   require made.size == plan.size and every i, slip in made { follows(slip, plan[i]) }
   require every kind: Kind {
