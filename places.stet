@@ -26,13 +26,13 @@ pub fn unbroken_span(job: Job, kind: Kind, place: Size) -> Span? {
   Span { start: run[0].span.start, end: run[run.size - 1].span.end }
 }
 
-// Returns all that a slip of this kind could type here.
-pub fn outcomes_at(job: Job, kind: Kind, place: Size) -> List<Outcome> {
+// Returns all that a slip of this kind could type here. `span` is what `unbroken_span` gave.
+pub fn outcomes_at(job: Job, kind: Kind, place: Size, span: Span) -> List<Outcome> {
   proved require job.mix.weight(kind) > 0 and is_unbroken(job, kind, place)
+  proved require span == span_at(job, kind, place)
   claim result.is_empty() == not is_eligible(job, kind, place, [])
   claim every outcome in result {
-    outcome.weight > 0
-      and is_sound(job, Planned { kind, span: span_at(job, kind, place), typed: outcome.typed })
+    outcome.weight > 0 and is_sound(job, Planned { kind, span, typed: outcome.typed })
   }
 
   claim every typed: Text {
@@ -42,7 +42,6 @@ pub fn outcomes_at(job: Job, kind: Kind, place: Size) -> List<Outcome> {
   }
 
   run = job.presses[place..place + kind.keystrokes]
-  span = Span { start: run[0].span.start, end: run[run.size - 1].span.end }
   proof presses.presses_are_whole(run[0], job.text, job.layout)
   proof presses.presses_are_whole(run[run.size - 1], job.text, job.layout)
 
@@ -51,6 +50,19 @@ pub fn outcomes_at(job: Job, kind: Kind, place: Size) -> List<Outcome> {
 
   outcomes = rules.outcomes(kind, meant, job.text.bytes[span.end..], job.layout)
   if job.ignore_case { rules.without_case(outcomes, kind, span, job.text) } else { outcomes }
+}
+
+// Says whether `outcomes_at` would return any.
+pub fn has_outcomes_at(job: Job, kind: Kind, place: Size, span: Span) -> Bool {
+  proved require job.mix.weight(kind) > 0 and is_unbroken(job, kind, place)
+  proved require span == span_at(job, kind, place)
+  claim result == is_eligible(job, kind, place, [])
+
+  // The keys alone are quick to test, and settle it unless case is ignored. That may rule out each
+  // outcome that they have, which only shows once those are listed.
+  meant = job.presses[place..place + kind.keystrokes].map(press => press.stroke)
+  rules.has_outcomes(kind, meant, job.text.bytes[span.end..], job.layout)
+    and (not job.ignore_case or not outcomes_at(job, kind, place, span).is_empty())
 }
 
 // A slip of this kind is wanted, could happen at this place, and has room beside the others.

@@ -97,7 +97,7 @@ fn slip_at(job: Job, chosen: Chosen, kind: Kind, place: Size, edit rng: Rng) -> 
   span = try unbroken_span(job, kind, place)
   if not chosen.has_room(kind, span) { return none }
 
-  outcomes = outcomes_at(job, kind, place)
+  outcomes = outcomes_at(job, kind, place, span)
   if outcomes.is_empty() { return none }
   at = pick(outcomes.map(outcome => outcome.weight), edit rng)
   Planned { kind, span, typed: outcomes[at].typed }

@@ -228,7 +228,7 @@ fn Course.extend(self, group: Group, at: Size, edit rng: Rng) -> List<Group> {
 
   if later > 0 and from >= to { return [] }
 
-  outcomes = outcomes_at(@job, site.kind, site.place)
+  outcomes = outcomes_at(@job, site.kind, site.place, site.span)
   first = pick(outcomes.map(outcome => outcome.weight), edit rng)
   unit = @odds.share(site.kind) / outcomes.sum(outcome => F64(outcome.weight))
 

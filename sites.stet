@@ -5,7 +5,7 @@ part proofs/sites
 import ./eligibility { is_allowed }
 import ./job { Job }
 import ./keyboard { Keystroke, Layout, differ_by_shift }
-import ./places { can_type_at, is_eligible, outcomes_at, span_at, unbroken_span }
+import ./places { can_type_at, has_outcomes_at, is_eligible, span_at, unbroken_span }
 import ./presses { Press, bytes_of, is_open }
 import ./record { Kind, Slip, Span }
 import ./rules { can_type, is_as_labeled, spelling, stands_out }
@@ -41,9 +41,7 @@ fn site_at(job: Job, kind: Kind, place: Size) -> Site? {
 
   if job.mix.weight(kind) == 0 { return none }
   span = try unbroken_span(job, kind, place)
-  meant = job.presses[place..place + kind.keystrokes].map(press => press.stroke)
-  if not rules.has_outcomes(kind, meant, job.text.bytes[span.end..], job.layout) { return none }
-  if job.ignore_case and outcomes_at(job, kind, place).is_empty() { return none }
+  if not has_outcomes_at(job, kind, place, span) { return none }
   Site { kind, place, span }
 }
 
