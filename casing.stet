@@ -12,7 +12,7 @@ pub fn key_of(text: Str, ignore_case: Bool) -> Text {
 }
 
 // Says whether `text` begins with `part`, apart from case. It reads no more of `text` than that.
-pub fn starts_with_no_case(text: Str, part: Str) -> Bool {
+pub fn starts_with_ignoring_case(text: Str, part: Str) -> Bool {
   claim result == folded(part).is_prefix_of(folded(text))
 
   start = text.first_chars(part.char_count())

@@ -9,7 +9,7 @@ import ./mix { Mix }
 import ./presses { Press, is_clear_of, is_open, is_plain, spares_broken_clusters, spares_margins }
 import ./record { Kind, Mistyped, Planned, Slip, Span, explains, follows }
 import ./rules {
-  can_happen, can_show_without_case, is_as_labeled, stands_out, stands_out_without_case,
+  can_happen, can_stand_out_ignoring_case, is_as_labeled, stands_out, stands_out_ignoring_case,
 }
 
 pub spec fn no_place_remains(
@@ -45,7 +45,7 @@ pub spec fn is_place_for(
   rest = text.bytes[run[run.size - 1].span.end..]
   (every i in 1..run.size { run[i - 1].span.end == run[i].span.start })
     and can_happen(kind, meant, rest, layout)
-    and (not ignore_case or can_show_without_case(kind, meant, rest, layout))
+    and (not ignore_case or can_stand_out_ignoring_case(kind, meant, rest, layout))
 }
 
 spec fn fits_among(made: [Slip], kind: Kind, run: [Press]) -> Bool {
@@ -102,5 +102,5 @@ pub spec fn is_allowed(
     and is_as_labeled(slip.kind, slip.intended, slip.typed, layout)
     // No key is dropped before the same character, and no slip just types ahead what comes next.
     and stands_out(slip.intended, slip.typed, rest, slip.kind)
-    and (not ignore_case or stands_out_without_case(slip.intended, slip.typed, rest, slip.kind))
+    and (not ignore_case or stands_out_ignoring_case(slip.intended, slip.typed, rest, slip.kind))
 }

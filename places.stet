@@ -5,8 +5,8 @@ import ./job { Job }
 import ./presses { is_clear_of, spares_broken_clusters, spares_margins }
 import ./record { Kind, Planned, Span }
 import ./rules {
-  Outcome, can_happen, can_show_without_case, can_type, is_as_labeled, reach, spelling, stands_out,
-  stands_out_without_case,
+  Outcome, can_happen, can_stand_out_ignoring_case, can_type, is_as_labeled, reach, spelling,
+  stands_out, stands_out_ignoring_case,
 }
 
 // Returns the bytes that a slip of this kind would cover here, unless its presses run out or have a
@@ -49,7 +49,11 @@ pub fn outcomes_at(job: Job, kind: Kind, place: Size, span: Span) -> List<Outcom
   prove spelling(meant) == job.text.bytes[span.start..span.end] by { rules.short_spellings(meant) }
 
   outcomes = rules.outcomes(kind, meant, job.text.bytes[span.end..], job.layout)
-  if job.ignore_case { rules.without_case(outcomes, kind, span, job.text) } else { outcomes }
+  if job.ignore_case {
+    rules.filter_outcomes_ignoring_case(outcomes, kind, span, job.text)
+  } else {
+    outcomes
+  }
 }
 
 // Says whether `outcomes_at` would return any.
@@ -74,7 +78,7 @@ pub spec fn is_eligible(job: Job, kind: Kind, place: Size, slips: [Planned]) -> 
   span.end <= job.text.size
     and can_happen(kind, meant, job.text.bytes[span.end..], job.layout)
     and (not job.ignore_case
-      or can_show_without_case(kind, meant, job.text.bytes[span.end..], job.layout))
+      or can_stand_out_ignoring_case(kind, meant, job.text.bytes[span.end..], job.layout))
     and has_room(kind, span, slips)
 }
 
@@ -85,7 +89,7 @@ pub spec fn can_type_at(job: Job, kind: Kind, place: Size, typed: [u8]) -> Bool 
   meant = job.presses[place..place + kind.keystrokes].map(press => press.stroke)
   rest = job.text.bytes[span_at(job, kind, place).end..]
   can_type(kind, meant, rest, job.layout, typed)
-    and (not job.ignore_case or stands_out_without_case(spelling(meant), typed, rest, kind))
+    and (not job.ignore_case or stands_out_ignoring_case(spelling(meant), typed, rest, kind))
 }
 
 pub spec fn is_unbroken(job: Job, kind: Kind, place: Size) -> Bool {
@@ -120,7 +124,7 @@ pub spec fn is_sound(job: Job, slip: Planned) -> Bool {
     and job.text.is_boundary(slip.span.end)
     and slip.typed.bytes != intended
     and stands_out(intended, slip.typed, rest, slip.kind)
-    and (not job.ignore_case or stands_out_without_case(intended, slip.typed, rest, slip.kind))
+    and (not job.ignore_case or stands_out_ignoring_case(intended, slip.typed, rest, slip.kind))
     and job.mix.weight(slip.kind) > 0
     and is_clear_of(slip.span, job.protected)
     and spares_margins(slip.span, job.text, job.protected)

@@ -129,11 +129,11 @@ spec fn broken_from(start: Int, text: Str, layout: Layout) -> [Span] {
   end = start + unicode.first_grapheme_size(text[start..])
   cluster = text[start..end]
   later = broken_from(end, text, layout)
-  if cluster.char_count() <= 1 or can_type(layout, cluster) { return later }
+  if cluster.char_count() <= 1 or has_keys_for(layout, cluster) { return later }
   [Span { start, end }] + later
 }
 
-spec fn can_type(layout: Layout, text: Str) -> Bool {
+spec fn has_keys_for(layout: Layout, text: Str) -> Bool {
   require text.size <= Size.max_items()
 
   every char in text.chars {

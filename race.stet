@@ -106,11 +106,11 @@ pub fn run(job: Job, slips_each: Size, count: Size, number: u64, avoid: [Text]) 
 
     // A split uses up a site for one slip, and only adds sites for the slip after it.
     decreases (
-      untried(waiting.items(), 0),
-      untried(waiting.items(), 1),
-      untried(waiting.items(), 2),
-      untried(waiting.items(), 3),
-      untried(waiting.items(), 4),
+      sites_left(waiting.items(), 0),
+      sites_left(waiting.items(), 1),
+      sites_left(waiting.items(), 2),
+      sites_left(waiting.items(), 3),
+      sites_left(waiting.items(), 4),
       waiting.size,
     )
 
@@ -136,7 +136,7 @@ fn take_first(edit waiting: Heap<Group>) -> Group? {
 
   claim if result is some(group) {
     every slip: Size {
-      untried(waiting.items(), slip) == untried(before, slip) - untried([group], slip)
+      sites_left(waiting.items(), slip) == sites_left(before, slip) - sites_left([group], slip)
     }
   }
 
@@ -146,8 +146,8 @@ fn take_first(edit waiting: Heap<Group>) -> Group? {
 fn add_all(edit waiting: Heap<Group>, take groups: List<Group>) {
   claim is_permutation(waiting.items(), (old waiting).items() + old groups)
   claim every slip: Size {
-    untried(waiting.items(), slip)
-      == untried((old waiting).items(), slip) + untried(old groups, slip)
+    sites_left(waiting.items(), slip)
+      == sites_left((old waiting).items(), slip) + sites_left(old groups, slip)
   }
 
   for at, group in take groups {
@@ -182,8 +182,8 @@ fn Course.finish(self, group: Group) -> Mistyped {
 fn Course.split(self, group: Group, edit rng: Rng) -> List<Group> {
   proved require @allows(group) and group.chosen.size < @slips_each
   claim every part in result { @allows(part) }
-  claim every slip in 0..group.chosen.size { untried(result, slip) == 0 }
-  claim untried(result, group.chosen.size) < untried([group], group.chosen.size)
+  claim every slip in 0..group.chosen.size { sites_left(result, slip) == 0 }
+  claim sites_left(result, group.chosen.size) < sites_left([group], group.chosen.size)
   claim every other: Mistyped {
     if @has(other) and @is_in(other, group) { @is_in_any(other, result) }
   }

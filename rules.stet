@@ -2,7 +2,7 @@
 
 import unicode { folded }
 
-import ./casing { starts_with_no_case }
+import ./casing { starts_with_ignoring_case }
 import ./keyboard { Keystroke, Layout, differ_by_shift, is_mirror, is_neighbor, shared_edge }
 import ./presses { bytes_of, no_char_begins_another }
 import ./record { Kind, Span }
@@ -86,7 +86,12 @@ pub fn has_outcomes(kind: Kind, meant: [Keystroke], rest: [u8], layout: Layout) 
 // Keeps the outcomes for this span of the text that stand out even to someone who ignores case. One
 // that only changes case doesn't. Nor does one that drops or adds a letter before the same one in
 // another case, since a later slip could make up for it, as in "OOps" for "Oops".
-pub fn without_case(take all: List<Outcome>, kind: Kind, span: Span, text: Str) -> List<Outcome> {
+pub fn filter_outcomes_ignoring_case(
+  take all: List<Outcome>,
+  kind: Kind,
+  span: Span,
+  text: Str,
+) -> List<Outcome> {
   proved require span.start <= span.end
     and text.is_boundary(span.start)
     and text.is_boundary(span.end)
@@ -94,19 +99,23 @@ pub fn without_case(take all: List<Outcome>, kind: Kind, span: Span, text: Str) 
   spec intended = text.bytes[span.start..span.end]
   spec rest = text.bytes[span.end..]
   claim every outcome in result {
-    (old all).has(outcome) and stands_out_without_case(intended, outcome.typed, rest, kind)
+    (old all).has(outcome) and stands_out_ignoring_case(intended, outcome.typed, rest, kind)
   }
 
   claim every outcome in old all {
-    if stands_out_without_case(intended, outcome.typed, rest, kind) { result.has(outcome) }
+    if stands_out_ignoring_case(intended, outcome.typed, rest, kind) { result.has(outcome) }
   }
 
   if kind is :dropped_key {
-    return if starts_with_no_case(text[span.end..], text[span.start..span.end]) { [] } else { all }
+    return if starts_with_ignoring_case(text[span.end..], text[span.start..span.end]) {
+      []
+    } else {
+      all
+    }
   }
 
   proof casing.folds_in_three(text, span.start, span.end)
-  all.filter(outcome => not starts_with_no_case(text[span.start..], outcome.typed))
+  all.filter(outcome => not starts_with_ignoring_case(text[span.start..], outcome.typed))
 }
 
 // Returns the first byte at which a later slip may start. The character after a dropped one has to
@@ -256,14 +265,14 @@ pub spec fn stands_out(intended: [u8], typed: [u8], rest: [u8], kind: Kind) -> B
 }
 
 // The same goes for a reader who ignores case.
-pub spec fn stands_out_without_case(intended: [u8], typed: [u8], rest: [u8], kind: Kind) -> Bool {
+pub spec fn stands_out_ignoring_case(intended: [u8], typed: [u8], rest: [u8], kind: Kind) -> Bool {
   opaque
   if kind is :dropped_key { return not folded(intended).is_prefix_of(folded(rest)) }
   not folded(typed).is_prefix_of(folded(intended) + folded(rest))
 }
 
-// A slip of this kind can type something here that stands out without case.
-pub spec fn can_show_without_case(
+// A slip of this kind can type something here that stands out even with case ignored.
+pub spec fn can_stand_out_ignoring_case(
   kind: Kind,
   meant: [Keystroke],
   rest: [u8],
@@ -273,7 +282,7 @@ pub spec fn can_show_without_case(
 
   any typed: Text {
     can_type(kind, meant, rest, layout, typed)
-      and stands_out_without_case(spelling(meant), typed, rest, kind)
+      and stands_out_ignoring_case(spelling(meant), typed, rest, kind)
   }
 }
 

@@ -133,7 +133,7 @@ pub proof fn plain_text_is_always_mistyped(
 }
 
 // A word that's protected by its `occurrences` is untouched, whether or not `mistype` ignores case
-// too.
+// too. `in_any_case` is the `ignore_case` that `occurrences` is given.
 pub proof fn protected_words_are_untouched(
   text: Str,
   layout: Layout,
@@ -185,9 +185,9 @@ pub proof fn misspellings_spare_protected_words(
 }
 
 // No slip includes a byte of the word, wherever it appears.
-spec fn spare_word(slips: [Slip], text: Str, word: Str, in_any_case: Bool) -> Bool {
+spec fn spare_word(slips: [Slip], text: Str, word: Str, ignore_case: Bool) -> Bool {
   every span: Span {
-    if is_occurrence(span, text, word, in_any_case) {
+    if is_occurrence(span, text, word, ignore_case) {
       every slip in slips { span.end <= slip.span.start or slip.span.end <= span.start }
     }
   }

@@ -4,7 +4,7 @@ import unicode
 
 import ../casing { are_same }
 import ../record { Slip, explains }
-import ../rules { reach, stands_out, stands_out_without_case }
+import ../rules { reach, stands_out, stands_out_ignoring_case }
 
 pub proof fn slips_never_cancel(slips: [Slip], original: Str, typed: Str, ignore_case: Bool) {
   require explains(slips, original, typed)
@@ -12,7 +12,7 @@ pub proof fn slips_never_cancel(slips: [Slip], original: Str, typed: Str, ignore
     rest = original.bytes[slip.span.end..]
     slip.typed != slip.intended
       and stands_out(slip.intended, slip.typed, rest, slip.kind)
-      and (not ignore_case or stands_out_without_case(slip.intended, slip.typed, rest, slip.kind))
+      and (not ignore_case or stands_out_ignoring_case(slip.intended, slip.typed, rest, slip.kind))
       and (slips.size == 1 or reach(slip.kind, slip.span) <= slips[1].span.start)
   }
 
@@ -20,7 +20,7 @@ pub proof fn slips_never_cancel(slips: [Slip], original: Str, typed: Str, ignore
   claim are_same(typed, original, ignore_case) == slips.is_empty()
 
   first_slip_shows(slips, original, typed)
-  if ignore_case { first_slip_shows_without_case(slips, original, typed) }
+  if ignore_case { first_slip_shows_ignoring_case(slips, original, typed) }
 }
 
 // The texts part ways at the first slip, before any other can make up for it.
@@ -36,12 +36,12 @@ proof fn first_slip_shows(slips: [Slip], original: Str, typed: Str) {
 }
 
 // The folded texts part ways at the first slip, as in `first_slip_shows`.
-proof fn first_slip_shows_without_case(slips: [Slip], original: Str, typed: Str) {
+proof fn first_slip_shows_ignoring_case(slips: [Slip], original: Str, typed: Str) {
   require explains(slips, original, typed)
   require if slips.first() is some(slip) {
     rest = original.bytes[slip.span.end..]
     stands_out(slip.intended, slip.typed, rest, slip.kind)
-      and stands_out_without_case(slip.intended, slip.typed, rest, slip.kind)
+      and stands_out_ignoring_case(slip.intended, slip.typed, rest, slip.kind)
       and (slips.size == 1 or reach(slip.kind, slip.span) <= slips[1].span.start)
   }
 

@@ -16,7 +16,7 @@ spec fn Course.allows(self, group: Group) -> Bool {
 }
 
 // How many sites these groups have for the slip at this index, where that's their next.
-spec fn untried(groups: [Group], slip: Int) -> Int {
+spec fn sites_left(groups: [Group], slip: Int) -> Int {
   claim result >= 0
 
   groups.sum(group => if group.chosen.size == slip { max(group.to - group.from, 0) } else { 0 })
