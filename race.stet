@@ -26,6 +26,9 @@ import ./sites {
   is_site,
 }
 
+// The most slips that a misspelling may have. `run`'s `decreases` has a line for each.
+pub const max_slips = 5
+
 // What stays the same through a race.
 type Course { job: read Job, slips_each: Size, odds: Odds, cutoffs: List<Size> }
   claim @odds.ahead.size == @slips_each == @cutoffs.size
@@ -48,7 +51,7 @@ type Group {
 // Returns the first `count` texts to arrive that aren't in `avoid`, or all that there are. Of those
 // that count as the same, only the first is returned.
 pub fn run(job: Job, slips_each: Size, count: Size, number: u64, avoid: [Text]) -> List<Mistyped> {
-  proved require 1 <= slips_each <= 5
+  proved require 1 <= slips_each <= max_slips
   claim result.size <= count and are_different(result, job.ignore_case)
   claim every mistyped in result {
     is_misspelling_for(job, mistyped, slips_each)
@@ -104,13 +107,14 @@ pub fn run(job: Job, slips_each: Size, count: Size, number: u64, avoid: [Text]) 
       }
     }
 
-    // A split uses up a site for one slip, and only adds sites for the slip after it.
+    // A split uses up a site for one slip, and only adds sites for the slip after it. So there's a
+    // line for each slip up to `max_slips`, and a last for the finished groups that are taken out.
     decreases (
       sites_left(waiting.items(), 0),
       sites_left(waiting.items(), 1),
       sites_left(waiting.items(), 2),
       sites_left(waiting.items(), 3),
-      sites_left(waiting.items(), 4),
+      sites_left(waiting.items(), max_slips - 1),
       waiting.size,
     )
 

@@ -67,8 +67,8 @@ PickError is Shown {
 
 // Types the text with the planned slips in it.
 pub fn carry_out(text: Str, plan: [Planned]) -> Mistyped {
-  // `mistype` is proved to meet this. It's checked at run time too, since that's how the tests on
-  // damaged input know that a plan is only for its own text.
+  // The planner's slips and the race's are proved to meet this. It's checked at run time too, since
+  // that's how the tests on damaged input know that a plan is only for its own text.
   require every slip in plan {
     slip.span.start < slip.span.end
       and text.is_boundary(slip.span.start)

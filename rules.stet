@@ -4,7 +4,7 @@ import unicode { folded }
 
 import ./casing { starts_with_ignoring_case }
 import ./keyboard { Keystroke, Layout, differ_by_shift, is_mirror, is_neighbor, shared_edge }
-import ./presses { bytes_of, no_char_begins_another }
+import ./presses { bytes_of }
 import ./record { Kind, Span }
 
 // What a slip may type, and how likely that is beside its other outcomes.

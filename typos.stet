@@ -67,7 +67,9 @@ RequestError is Shown {
 pub data BadSlipCount { slips_each: Int }
 
 BadSlipCount is Shown {
-  fn text(self) -> Text { "a misspelling has from 1 to 5 slips, and not {@slips_each}" }
+  fn text(self) -> Text {
+    "a misspelling has from 1 to {race.max_slips} slips, and not {@slips_each}"
+  }
 }
 
 // Types `text` with `budget` slips, or fewer if no eligible place remains.
@@ -194,7 +196,7 @@ pub fn misspellings(
     }
   }
 
-  if not (1 <= slips_each <= 5) { fail BadSlipCount { slips_each } }
+  if not (1 <= slips_each <= race.max_slips) { fail BadSlipCount { slips_each } }
   check_spans(protected, text)
 
   job = Job.new(text, layout, protected, mix, ignore_case)

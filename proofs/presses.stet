@@ -3,6 +3,7 @@
 part of presses
 
 // In UTF-8, the first byte says how long a character is, so no character's bytes begin another's.
+// Nothing cites this: by its `about`, it applies in any proof that has two characters' bytes.
 pub proof fn no_char_begins_another(a: Char, b: Char) {
   about bytes_of(a), bytes_of(b)
   claim a == b

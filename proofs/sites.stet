@@ -93,7 +93,8 @@ proof fn keys_have_a_site(meant: [Keystroke], slip: Slip, sites: [Site], job: Jo
 
 // The presses that type these keystrokes one after another.
 spec fn presses_from(start: Size, meant: [Keystroke]) -> [Press] {
-  require meant.size <= 3 and start + 12 <= 1 << 56
+  // Each press's end has to fit in a Size. A slip has up to 3 keystrokes, of up to 4 bytes each.
+  require meant.size <= 3 and start + 3 * 4 <= Size.largest()
   claim result.size == meant.size
   claim every i, press in result {
     press.stroke == meant[i]
