@@ -7,9 +7,7 @@ import typos {
   occurrences, qwerty, qwertz, undo,
 }
 
-const billion = 1_000_000_000
-const shifts: Mix = Mix.only([:late_shift, :missed_shift])
-const drops: Mix = Mix.only([:dropped_key])
+import ./helpers { billion, drops, shifts, sorted_texts, texts }
 
 // Both cases of "a" are typed without shift, by different hands.
 fn one_row() -> Layout {
@@ -74,13 +72,11 @@ test "the kinds that still have a place are drawn by the mix, and their places e
   expect 190 <= typed.count(text => text == "i?!") <= 310
 }
 
-fn texts(list: [Mistyped]) -> List<Text> { list.map(mistyped => mistyped.text).sorted() }
-
 test "a list has only the shift slips that type another character" (number: u64) {
-  expect texts(misspellings("BMW X5", qwerty, 1, 10, number, mix: shifts, ignore_case: true))
+  expect sorted_texts(misspellings("BMW X5", qwerty, 1, 10, number, mix: shifts, ignore_case: true))
     == ["BMW X%"]
   expect misspellings("BMW X5", qwerty, 2, 10, number, mix: shifts, ignore_case: true).is_empty()
-  expect texts(misspellings("BMW X5", qwerty, 1, 10, number, mix: shifts))
+  expect sorted_texts(misspellings("BMW X5", qwerty, 1, 10, number, mix: shifts))
     == ["BMW X%", "BMW x5", "BMw X5", "BmW X5", "bMW X5"]
 }
 
@@ -106,9 +102,9 @@ test "of two texts that count as the same, just one comes" (number: u64) {
 }
 
 test "case is folded one code point at a time" (number: u64) {
-  expect texts(misspellings("Tür", qwertz, 1, 10, number, [], drops, ["ÜR", "TU"], true))
+  expect sorted_texts(misspellings("Tür", qwertz, 1, 10, number, [], drops, ["ÜR", "TU"], true))
     == ["Tr", "Tü"]
-  expect texts(misspellings("Maß", qwertz, 1, 10, number, [], drops, ["MSS", "Aß"], true))
+  expect sorted_texts(misspellings("Maß", qwertz, 1, 10, number, [], drops, ["MSS", "Aß"], true))
     == ["Ma", "Mß"]
 }
 
@@ -116,14 +112,14 @@ test "case is folded one code point at a time" (number: u64) {
 test "case goes by folding, and not by lower case" (number: u64) {
   layout = Layout.new([Row { indent: 0, left_hand_keys: 0, plain: "σςi", shifted: "Σ İ" }])
   strays = Mix.only([:neighboring_key])
-  expect texts(misspellings("ς", layout, 1, 10, number, [], strays, [], true)) == ["i"]
-  expect texts(misspellings("i", layout, 1, 10, number, [], strays, ["Σ"], true)).is_empty()
+  expect sorted_texts(misspellings("ς", layout, 1, 10, number, [], strays, [], true)) == ["i"]
+  expect sorted_texts(misspellings("i", layout, 1, 10, number, [], strays, ["Σ"], true)).is_empty()
   expect mistype("İ", layout, 1, [number], mix: shifts, ignore_case: true).text == "i"
 }
 
 test "a list has no slip that only changes case, whatever its kind" (number: u64) {
   strays = Mix.only([:neighboring_key, :mirrored_key])
-  expect texts(misspellings("A", one_row(), 1, 10, number, [], strays, [], true)) == ["b"]
+  expect sorted_texts(misspellings("A", one_row(), 1, 10, number, [], strays, [], true)) == ["b"]
   expect misspellings("a", one_row(), 1, 10, number, [], strays, [], true).is_empty()
 }
 
@@ -140,13 +136,13 @@ test "a list never has my own text in another case" {
 }
 
 test "no letter is dropped before itself in another case, even one in a margin" (number: u64) {
-  expect texts(misspellings("Lloyd", qwerty, 2, billion, number, mix: drops))
+  expect sorted_texts(misspellings("Lloyd", qwerty, 2, billion, number, mix: drops))
     == ["Lly", "Lod", "Loy", "lod", "loy", "lyd"]
-  expect texts(misspellings("Lloyd", qwerty, 2, billion, number, mix: drops, ignore_case: true))
-    == ["Lly", "Lod", "Loy"]
+  list = misspellings("Lloyd", qwerty, 2, billion, number, mix: drops, ignore_case: true)
+  expect sorted_texts(list) == ["Lly", "Lod", "Loy"]
 
   ps = occurrences("Oops", "ps")
-  expect texts(misspellings("Oops", qwerty, 1, billion, number, ps, drops)) == ["ops"]
+  expect sorted_texts(misspellings("Oops", qwerty, 1, billion, number, ps, drops)) == ["ops"]
   expect misspellings("Oops", qwerty, 1, billion, number, ps, drops, ignore_case: true).is_empty()
 }
 

@@ -5,14 +5,7 @@ import typos {
   occurrences, qwerty, undo,
 }
 
-const billion = 1_000_000_000
-const drops: Mix = Mix.only([:dropped_key])
-
-fn texts(list: [Mistyped]) -> List<Text> { list.map(mistyped => mistyped.text) }
-
-fn are_just(list: [Mistyped], expected: [Text]) -> Bool {
-  texts(list).sorted() == expected.sorted()
-}
+import ./helpers { are_just, billion, drops, texts }
 
 test "asking for more gives a longer list of different texts, up to all of them" (number: u64) {
   twenty = misspellings("shoes", qwerty, 1, 20, number)

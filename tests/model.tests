@@ -3,6 +3,7 @@
 
 import typos { Kind, Mistyped, Mix, Span, misspellings, mistype, undo }
 
+import ./helpers { billion }
 import ./keyboards { Board, Symbol }
 
 // With only a few characters, generated texts often have doubles and neighbors side by side.
@@ -267,8 +268,7 @@ fn check_list(
   text = spelled(cells)
   protected = protected_spans(cells)
   layout = board.layout()
-  all = 1_000_000_000
-  list = misspellings(text, layout, slips_each, all, number, protected, mix, [], ignore_case)
+  list = misspellings(text, layout, slips_each, billion, number, protected, mix, [], ignore_case)
   allowed = possible_slips(cells, ignore_case).filter(slip => mix.weight(slip.kind) > 0)
   typed = endings(cells, allowed, none, slips_each)
   expected = Set.of(typed.map(ending => compared(ending, ignore_case))).keys()

@@ -5,7 +5,7 @@ import sha256
 
 import typos { Mix, azerty, dvorak, misspellings, mistype, occurrences, qwerty, qwertz }
 
-const texts: List<Text> = ["John", "Aaron's book, OK?", "Zoe and ZOE: 12345", "Größe süß, déjà"]
+const originals: List<Text> = ["John", "Aaron's book, OK?", "Zoe and ZOE: 12345", "Größe süß, déjà"]
 
 const mixes: List<Mix> = [
   Mix {},
@@ -16,7 +16,7 @@ const mixes: List<Mix> = [
 test "the same numbers give the results that users have saved" {
   var results = ""
   for layout in [qwerty, dvorak, qwertz, azerty] {
-    for text in texts {
+    for text in originals {
       zoe = occurrences(text, "Zoe")
       for at in 0..60 {
         (mix, slips, ignore_case) = (mixes[at % 3], 1 + at % 5, at % 2 == 0)

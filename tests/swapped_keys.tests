@@ -5,13 +5,11 @@ import typos {
   undo,
 }
 
+import ./helpers { billion, sorted_texts, texts }
 import ./keyboards { Board }
 
-const billion = 1_000_000_000
 const every_kind: Mix = Mix.only(Kind.all)
 const swaps: Mix = Mix.only([:swapped_keys])
-
-fn texts(list: [Mistyped]) -> List<Text> { list.map(mistyped => mistyped.text).sorted() }
 
 test "two keys under one hand can change places" {
   (text, typed) = each(("John", "Jhon"), ("12345", "12435"))
@@ -52,14 +50,14 @@ test "the layout decides which kind a swap is" (number: u64) {
 
 test "a swap is recorded, undoes, and overlaps no other" (number: u64) {
   list = misspellings("John", qwerty, 1, billion, number, mix: swaps)
-  expect texts(list) == ["Jhon", "Jonh", "oJhn"]
+  expect sorted_texts(list) == ["Jhon", "Jonh", "oJhn"]
 
   span = Span { start: 1, end: 3 }
   slip = Slip { kind: :swapped_keys, intended: "oh", typed: "ho", span, typed_start: 1 }
   jhon = Mistyped { text: "Jhon", slips: [slip] }
   expect list.has(jhon) and undo(jhon, [slip]).text == "John"
 
-  expect texts(misspellings("John", qwerty, 2, billion, number, mix: swaps)) == ["oJnh"]
+  expect sorted_texts(misspellings("John", qwerty, 2, billion, number, mix: swaps)) == ["oJnh"]
 }
 
 test "keys are only swapped if that's given a weight" (number: u64) {
@@ -75,10 +73,10 @@ test "a double letter isn't swapped, nor are keys under different hands" (number
 }
 
 test "digits are swapped, unless they're protected or in a margin" (number: u64) {
-  expect texts(misspellings("12345", qwerty, 1, billion, number, mix: swaps))
+  expect sorted_texts(misspellings("12345", qwerty, 1, billion, number, mix: swaps))
     == ["12354", "12435", "13245", "21345"]
-  expect texts(misspellings("12345", qwerty, 1, billion, number, occurrences("12345", "5"), swaps))
-    == ["13245", "21345"]
+  list = misspellings("12345", qwerty, 1, billion, number, occurrences("12345", "5"), swaps)
+  expect sorted_texts(list) == ["13245", "21345"]
 }
 
 test "README.md's keypad swaps digits" (number: u64) {
@@ -89,13 +87,14 @@ test "README.md's keypad swaps digits" (number: u64) {
     Row { indent: 100, left_hand_keys: 0, plain: "0", shifted: " " },
   ])
 
-  expect texts(misspellings("5512", keypad, 1, billion, number, mix: swaps)) == ["5152", "5521"]
+  expect sorted_texts(misspellings("5512", keypad, 1, billion, number, mix: swaps))
+    == ["5152", "5521"]
   expect misspellings("5512", keypad, 2, billion, number, mix: swaps).is_empty()
 }
 
 test "with case ignored, a swap that only changes case isn't made" (number: u64) {
-  expect texts(misspellings("Aaron", qwerty, 1, billion, number, mix: swaps))
+  expect sorted_texts(misspellings("Aaron", qwerty, 1, billion, number, mix: swaps))
     == ["Aarno", "Araon", "aAron"]
-  expect texts(misspellings("Aaron", qwerty, 1, billion, number, mix: swaps, ignore_case: true))
-    == ["Aarno", "Araon"]
+  list = misspellings("Aaron", qwerty, 1, billion, number, mix: swaps, ignore_case: true)
+  expect sorted_texts(list) == ["Aarno", "Araon"]
 }
