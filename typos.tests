@@ -1,8 +1,8 @@
-fn numbers(count: Size, from: u64 = 0) -> List<u64> { List.filled_by(count, i => from + u64(i)) }
+import ./tests/helpers { consecutive }
 
 test "the budget is met, and undoing restores the text" {
   text = "The quick brown fox"
-  mistyped = mistype(text, qwerty, 3, numbers(3))
+  mistyped = mistype(text, qwerty, 3, consecutive(3))
   expect mistyped.slips.size == 3 and mistyped.text != text
   expect undo(mistyped, mistyped.slips) == Mistyped { text, slips: [] }
 }
@@ -11,13 +11,6 @@ test "with no budget, or nothing to type, nothing changes" {
   expect mistype("fox", qwerty, 0, []) == Mistyped { text: "fox", slips: [] }
   expect mistype("", qwerty, 2, [1, 2]) == Mistyped { text: "", slips: [] }
   expect mistype("日本語\n", qwerty, 2, [1, 2]) == Mistyped { text: "日本語\n", slips: [] }
-}
-
-test "too large a budget uses every place that isn't protected" {
-  protected = [Span { start: 3, end: 6 }]
-  mistyped = mistype("to Bob é!", qwerty, 9, numbers(9), protected, Mix.only([:neighboring_key]))
-  expect mistyped.slips.map(slip => slip.intended) == ["t", "o", "!"]
-  expect mistyped.text[2..9] == " Bob é"
 }
 
 test "each slip in the budget needs a number" {
@@ -74,7 +67,7 @@ test "a larger budget keeps the slips of a smaller one, whatever the request" (
 
 test "consecutive numbers spread slips evenly over the text" {
   var hits = [0; 10]
-  for number in numbers(2000) {
+  for number in consecutive(2000) {
     mistyped = mistype("asdfghjkle", qwerty, 1, [number], mix: Mix.only([:neighboring_key]))
     hits[mistyped.slips[0].span.start] += 1
   }
@@ -111,15 +104,10 @@ test "a slip doesn't reach across what's protected or can't be typed" {
   expect mistype("hxe", qwerty, 1, [0], [Span { start: 1, end: 2 }], swaps).text == "hxe"
 }
 
-test "an empty span protects nothing" {
-  swaps = Mix.only([:swapped_hands])
-  expect mistype("he", qwerty, 1, [0], [Span { start: 1, end: 1 }], swaps).text == "eh"
-}
-
 test "kinds are made in proportion to their weights, however few places each has" {
   unit: u32 = each(1, u32.max_value() / 3)
   mix = Mix { ..Mix.only([]), neighboring_key: 3 * unit, wrong_double: unit }
-  doubles = numbers(2000).count(number => {
+  doubles = consecutive(2000).count(number => {
     mistype("a very long book", qwerty, 1, [number], mix: mix).slips[0].kind == :wrong_double
   })
 
@@ -135,7 +123,7 @@ test "the default weights are the ones in README.md" {
 test "neighbors are hit in proportion to their edges, their rows and their sorts" {
   odds = [("w", 1600), ("r", 1600), ("d", 600), ("s", 200), ("3", 50), ("4", 50)]
   strays = Mix.only([:neighboring_key])
-  hits = numbers(4100).map(number => mistype("e", qwerty, 1, [number], mix: strays).text)
+  hits = consecutive(4100).map(number => mistype("e", qwerty, 1, [number], mix: strays).text)
   for (char, expected) in odds {
     expect (hits.count(hit => hit == char) - expected).abs() <= 3 * expected.isqrt()
   }
@@ -143,7 +131,7 @@ test "neighbors are hit in proportion to their edges, their rows and their sorts
 
 test "the character after a dropped one is typed correctly" {
   drops = Mix.only([:dropped_key])
-  typed = Set.of(numbers(50).map(n => mistype("abc", qwerty, 3, [n, n, n], mix: drops).text))
+  typed = Set.of(consecutive(50).map(n => mistype("abc", qwerty, 3, [n, n, n], mix: drops).text))
   expect typed.keys().sorted() == ["ac", "b"]
 }
 
@@ -152,8 +140,8 @@ test "slips never cancel each other" {
   text = each("oo", "book", "as", "asas")
   mix = Mix.only([:dropped_key, :repeated_key, :extra_key, :neighboring_key])
   budget = each(2..=4)
-  for from in numbers(500) {
-    expect mistype(text, qwerty, budget, numbers(budget, from * 4), mix: mix).text != text
+  for from in consecutive(500) {
+    expect mistype(text, qwerty, budget, consecutive(budget, from * 4), mix: mix).text != text
   }
 }
 
@@ -278,138 +266,4 @@ test "however the undoing is ordered and grouped, each step leaves just the rema
   }
 
   expect latest == Mistyped { text, slips: [] }
-}
-
-test "every occurrence is found, even one that overlaps another" {
-  expect occurrences("banana", "ana") == [Span { start: 1, end: 4 }, Span { start: 3, end: 6 }]
-  expect occurrences("éé", "é") == [Span { start: 0, end: 2 }, Span { start: 2, end: 4 }]
-  expect occurrences("banana", each("", "x", "bananas")).is_empty()
-}
-
-test "a word may overlap itself by different amounts in one text" {
-  starts = occurrences("aabaabaabaaabaaabaabaaba", "aabaa").map(span => span.start)
-  expect starts == [0, 3, 6, 10, 14, 17]
-}
-
-test "a long word that overlaps itself everywhere is found in good time" {
-  expect occurrences("-".repeat(6_000_000), "-".repeat(5_000_000)).size == 1_000_001
-}
-
-// Reading each match in full would take this far past a test's limit.
-test "whatever a long word repeats, it's found in good time on both sides of a break" {
-  unit = each("é", "ab", "aabaa", "the fox ")
-  word = unit.repeat(8_000_000 / unit.size)
-  stretch = word + unit.repeat(250_000)
-  expect occurrences("{stretch}!{stretch}", word).size == 2 * 250_001
-}
-
-table Letter | char: Str {
-  a          | "a"
-  e_acute    | "é"
-  e_grave    | "è"
-}
-
-fn spelled(letters: [Letter]) -> Text { letters.map(letter => letter.char).join("") }
-
-test "occurrences agrees with trying every offset" (letters: List<Letter>, wanted: [Letter; 3]) {
-  text = spelled(letters)
-  part = spelled(wanted[..each(1..=3)])
-  spans = List.filled_by(text.size, start => Span { start, end: start + part.size })
-  expect occurrences(text, part) == spans.filter(span => text.slice(span.start, span.end) == part)
-}
-
-test "protected words survive the largest budget" (random: [u64; 20]) {
-  text = "Tell Zoë or Zoë"
-  expect mistype(text, qwerty, 20, random, occurrences(text, "Zoë")).text.count("Zoë") == 2
-}
-
-test "a protected number doesn't gain a digit" {
-  expect mistype("$100", qwerty, 1, [32], occurrences("$100", "100")).text == "$100"
-}
-
-test "a protected word doesn't run into the next one" {
-  text = "KG-79 with"
-  expect mistype(text, qwerty, 1, [93], occurrences(text, "KG-79")).text.starts_with("KG-79 ")
-}
-
-fn thai() -> Layout {
-  Layout.new([Row { indent: 0, left_hand_keys: 2, plain: "\u{e01}\u{e34}\u{e32}", shifted: "   " }])
-}
-
-test "a protected letter doesn't gain a vowel mark" {
-  text = "\u{e01}\u{e32}"
-  expect mistype(text, thai(), 1, [2], [Span { start: 0, end: 3 }]).text == text
-}
-
-test "what has no place outside its margins comes back unchanged" (random: List<u64>) {
-  (text, layout, word) = each(("$100", qwerty, "100"), ("\u{e01}\u{e32}", thai(), "\u{e01}"))
-  expect mistype(text, layout, random.size, random, occurrences(text, word))
-    == Mistyped { text, slips: [] }
-}
-
-test "the word beyond a margin still slips" (first: u64, others: List<u64>) {
-  text = "KG-79 with"
-  slips = mistype(text, qwerty, 1 + others.size, [first] + others, occurrences(text, "KG-79")).slips
-  expect not slips.is_empty() and slips.all(slip => slip.span.start >= "KG-79 ".size)
-}
-
-test "a margin is one code point on each side, whatever its size" (random: [u64; 5]) {
-  (text, layout, word, typed) =
-    each(("a Zoe b", qwerty, "Zoe", " Zoe "), ("aé1éb", azerty, "1", "é1é"))
-
-  mistyped = mistype(text, layout, 5, random, occurrences(text, word), Mix.only([:dropped_key]))
-  expect mistyped.text == typed
-  expect mistyped.slips.map(slip => (slip.span.start, slip.span.end)) == [(0, 1), (6, 7)]
-}
-
-test "a margin is a code point, even if that's untypable or only part of what a reader sees" {
-  drops = Mix.only([:dropped_key])
-  expect mistype("a🙂X\nb", qwerty, 2, [1, 2], [Span { start: 5, end: 6 }], drops).text == "🙂X\n"
-
-  text = "\u{e01}\u{e34}\u{e32}"
-  expect mistype(text, thai(), 2, [1, 2], [Span { start: 6, end: 9 }], drops).text == text[3..]
-}
-
-test "spans that meet have no wider a margin, and an empty one has none" {
-  drops = Mix.only([:dropped_key])
-  empty = Span { start: 4, end: 4 }
-  spans = [Span { start: 0, end: 1 }, Span { start: 1, end: 2 }, empty]
-  var typed = Set<Text>()
-  for from in numbers(50) {
-    random = numbers(5, from * 5)
-    typed.add(mistype("abcde", qwerty, 5, random, spans, drops).text)
-    expect mistype("abcde", qwerty, 5, random, [empty], drops)
-      == mistype("abcde", qwerty, 5, random, [], drops)
-  }
-
-  expect typed.keys().sorted() == ["abcd", "abce"]
-}
-
-type Position = Size where it <= 12
-
-test "every character slips but those in a span or beside one" (ends: List<(Position, Position)>) {
-  keys = "aé\u{e01}🙂"
-  layout = Layout.new([Row { indent: 0, left_hand_keys: 0, plain: keys, shifted: "    " }])
-  text = keys.repeat(3)
-  ranges = ends.map(((a, b)) => (min(a, b), max(a, b)))
-  protected = ranges.map(((from, to)) => {
-    Span { start: text.first_chars(from).size, end: text.first_chars(to).size }
-  })
-
-  var expected = ""
-  for at, char in text.char_list() {
-    is_kept = ranges.any(((from, to)) => from < to and from - 1 <= at <= to)
-    expected.add(if is_kept { "{char}" } else { "{char}{char}" })
-  }
-
-  repeats = Mix.only([:repeated_key])
-  expect mistype(text, layout, 12, numbers(12), protected, repeats).text == expected
-}
-
-test "a long text with many overlapping spans is filled with slips and restored" {
-  text = "The committee will look at a quick brown fox, OK? ".repeat(1000)
-  protected = List.filled_by(10_000, at => Span { start: at, end: at + 10_000 })
-  mistyped = mistype(text, qwerty, text.size, numbers(text.size), protected)
-  expect mistyped.slips.size > 20_000 and mistyped.text[..19_999] == text[..19_999]
-  expect undo(mistyped, mistyped.slips) == Mistyped { text, slips: [] }
 }

@@ -16,3 +16,7 @@ pub fn sorted_texts(list: [Mistyped]) -> List<Text> { texts(list).sorted() }
 pub fn are_just(list: [Mistyped], expected: [Text]) -> Bool {
   sorted_texts(list) == expected.sorted()
 }
+
+pub fn consecutive(count: Size, from: u64 = 0) -> List<u64> {
+  List.filled_by(count, i => from + u64(i))
+}

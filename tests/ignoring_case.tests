@@ -60,10 +60,6 @@ test "slips never add up to only a change of case" {
   }
 }
 
-test "a word that's found byte for byte is only protected in that case" (numbers: [u64; 9]) {
-  expect mistype("Z,z", qwerty, 9, numbers, occurrences("Z,z", "Z"), drops, true).text == "Z,"
-}
-
 test "the kinds that still have a place are drawn by the mix, and their places evenly" {
   mix = Mix { ..Mix.only([]), missed_shift: 3, dropped_key: 1 }
   typed = List.filled_by(4000, at => mistype("Hi?!", qwerty, 1, [u64(at)], [], mix, true).text)

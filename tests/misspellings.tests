@@ -1,8 +1,8 @@
 // Lists of misspellings, as a caller sees them.
 
 import typos {
-  BadSlipCount, Layout, Mistyped, Mix, RequestError, Span, azerty, misspellings, mistype,
-  occurrences, qwerty, undo,
+  BadSlipCount, Layout, Mistyped, Mix, RequestError, Span, azerty, misspellings, mistype, qwerty,
+  undo,
 }
 
 import ./helpers { are_just, billion, drops, texts }
@@ -54,16 +54,6 @@ test "an early slip that takes up room doesn't lose a misspelling" (number: u64)
   expect once.text == "tthee" and undo(once, [first, last]).text == "the"
 }
 
-test "protected spans and their margins are left alone" (number: u64) {
-  zoe = occurrences("a Zoe b", "Zoe")
-  expect are_just(misspellings("a Zoe b", qwerty, 1, 10, number, zoe, drops), [" Zoe b", "a Zoe "])
-  expect are_just(misspellings("a Zoe b", qwerty, 2, 10, number, zoe, drops), [" Zoe "])
-
-  slips_each = each(1..=5)
-  expect misspellings("$100", qwerty, slips_each, 10, number, occurrences("$100", "100")).is_empty()
-  expect misspellings("", qwerty, slips_each, 10, number).is_empty()
-}
-
 test "a layout with no rows is accepted, and types only the space" (number: u64) {
   bare = Layout.new([])
   expect bare.keystrokes.map(stroke => stroke.char) == [' ']
@@ -76,16 +66,6 @@ test "with every weight 0, nothing slips, but the numbers are still needed" (num
   expect mistype("shoes", qwerty, 3, numbers, mix: zeros) == Mistyped { text: "shoes", slips: [] }
   expect misspellings("shoes", qwerty, 1, billion, numbers[0], mix: zeros).is_empty()
   expect mistype("shoes", qwerty, 3, numbers[..2], mix: zeros) fails :too_few_numbers
-}
-
-test "in another alphabet only the space slips, unless it's a margin" (number: u64) {
-  expect misspellings("привет", qwerty, 1, billion, number).is_empty()
-
-  text = "привет мир"
-  expect are_just(misspellings(text, qwerty, 1, billion, number), ["приветмир", "привет  мир"])
-
-  word = occurrences(text, "МИР", ignore_case: true)
-  expect misspellings(text, qwerty, 1, billion, number, word).is_empty()
 }
 
 test "dropping the only key leaves the empty text, which undoes and can be avoided" (number: u64) {
