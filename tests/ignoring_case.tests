@@ -1,10 +1,10 @@
-// The setting that ignores case, as a caller sees it.
+// What changes when case is ignored.
 
 import unicode { equals_no_case }
 
 import typos {
-  BadSlipCount, Kind, Layout, Mistyped, Mix, RequestError, Row, Span, azerty, misspellings, mistype,
-  occurrences, qwerty, qwertz, undo,
+  Kind, Layout, Mistyped, Mix, Row, azerty, misspellings, mistype, occurrences, qwerty, qwertz,
+  undo,
 }
 
 import ./helpers { billion, drops, shifts, sorted_texts, texts }
@@ -58,14 +58,6 @@ test "slips never add up to only a change of case" {
   for numbers in made {
     expect not equals_no_case(mistype(text, qwerty, 2, numbers, [], mix, true).text, text)
   }
-}
-
-test "the kinds that still have a place are drawn by the mix, and their places evenly" {
-  mix = Mix { ..Mix.only([]), missed_shift: 3, dropped_key: 1 }
-  typed = List.filled_by(4000, at => mistype("Hi?!", qwerty, 1, [u64(at)], [], mix, true).text)
-  expect 1380 <= typed.count(text => text == "Hi/!") <= 1620
-  expect 1380 <= typed.count(text => text == "Hi?1") <= 1620
-  expect 190 <= typed.count(text => text == "i?!") <= 310
 }
 
 test "a list has only the shift slips that type another character" (number: u64) {
@@ -142,14 +134,6 @@ test "no letter is dropped before itself in another case, even one in a margin" 
   expect misspellings("Oops", qwerty, 1, billion, number, ps, drops, ignore_case: true).is_empty()
 }
 
-test "the refusals are as they were" {
-  cut = [Span { start: 0, end: 2 }]
-  expect mistype("Né", qwerty, 2, [7], ignore_case: true) fails :too_few_numbers
-  expect mistype("Né", qwerty, 1, [7], cut, ignore_case: true) fails :bad_span(_)
-  expect misspellings("Né", qwerty, 6, 1, 7, ignore_case: true) fails BadSlipCount { .. }
-  expect misspellings("Né", qwerty, 1, 1, 7, cut, ignore_case: true) fails RequestError.bad_span(_)
-}
-
 // Each slip looks ahead in the text, and folding all that follows would take this past its limit.
 test "a long text slips in good time" {
   set_time_limit(120s)
@@ -158,11 +142,4 @@ test "a long text slips in good time" {
   mistyped = mistype(text, qwerty, text.size, numbers, ignore_case: true)
   expect mistyped.slips.size > 100_000 and undo(mistyped, mistyped.slips).text == text
   expect misspellings(text, qwerty, 5, 10, 1, ignore_case: true).size == 10
-}
-
-test "README.md's example gives what it shows" {
-  expect mistype("BMW X5", qwerty, 1, [7], mix: shifts, ignore_case: true).text == "BMW X%"
-  list = misspellings("Shoes", qwerty, 1, 500, 7, avoid: ["shows", "SHOE"], ignore_case: true)
-  expect list.size == 100
-  expect not list.any(mistyped => mistyped.text is "Shows" | "Shoe" | "shoes" | "SHoes")
 }

@@ -1,4 +1,4 @@
-// Users keep their numbers to get their test data again, so this pins what thousands of calls give.
+// Users keep their numbers to get their test data again, so these pin what calls give.
 
 import codec
 import sha256
@@ -39,4 +39,10 @@ test "the same numbers give the same slips when swapped_keys has a weight" {
   expect mistyped.text == "Jhonh Smith, 22345"
   expect mistyped.slips.map(slip => (slip.kind, slip.span.start, slip.span.end, slip.typed))
     == [(:swapped_keys, 1, 3, "ho"), (:extra_key, 3, 4, "nh"), (:neighboring_key, 12, 13, "2")]
+}
+
+test "the same arguments always give the same list" {
+  list = misspellings("wireless headphones", qwerty, 2, 3, 2027)
+  expect list.map(mistyped => mistyped.text)
+    == ["wirelwss headpjhones", "wirelss hradphones", "wireesx headphones"]
 }

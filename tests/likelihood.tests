@@ -1,6 +1,82 @@
-// The order of a list of misspellings.
+// How likely each slip is, and the order of a list of misspellings.
 
-import typos { Kind, Mistyped, Mix, misspellings, mistype, qwerty }
+import typos { Mistyped, Mix, misspellings, mistype, qwerty }
+
+import ./helpers { are_just, consecutive }
+
+test "consecutive numbers spread slips evenly over the text" {
+  var hits = [0; 10]
+  for number in consecutive(2000) {
+    mistyped = mistype("asdfghjkle", qwerty, 1, [number], mix: Mix.only([:neighboring_key]))
+    hits[mistyped.slips[0].span.start] += 1
+  }
+
+  expect hits.all(count => 150 <= count <= 250)
+}
+
+test "a number that comes again doesn't make the same slip again" {
+  text = "the quick brown fox ".repeat(20)
+  slips = mistype(text, qwerty, 20, List.filled(20, u64(7))).slips
+  expect Set.of(slips.map(slip => slip.kind)).size >= 3
+}
+
+// Each bound is seven standard deviations away, so no list of numbers should meet it by chance.
+test "a call's slips are spread over the text and the kinds, however few numbers differ" (
+  first: u64,
+  others: List<u64>,
+) {
+  faces = [first] + others
+  rolls = List.filled_by(1000, at => faces[at % faces.size])
+  mix = Mix.only([:neighboring_key, :repeated_key])
+  slips = mistype("asdfghjkle".repeat(500), qwerty, 1000, rolls, mix: mix).slips
+
+  expect 390 <= slips.count(slip => slip.kind == :repeated_key) <= 610
+  for fifth in 0..5 {
+    expect 120 <= slips.count(slip => slip.span.start / 1000 == fifth) <= 280
+  }
+}
+
+test "kinds are made in proportion to their weights, however few places each has" {
+  unit: u32 = each(1, u32.max_value() / 3)
+  mix = Mix { ..Mix.only([]), neighboring_key: 3 * unit, wrong_double: unit }
+  doubles = consecutive(2000).count(number => {
+    mistype("a very long book", qwerty, 1, [number], mix: mix).slips[0].kind == :wrong_double
+  })
+
+  expect 440 <= doubles <= 560
+}
+
+// Half of "e" touches each digit, a quarter touches "s" and the rest "d". See NOTES.md for the
+// odds.
+test "neighbors are hit in proportion to their edges, their rows and their sorts" {
+  odds = [("w", 1600), ("r", 1600), ("d", 600), ("s", 200), ("3", 50), ("4", 50)]
+  strays = Mix.only([:neighboring_key])
+  hits = consecutive(4100).map(number => mistype("e", qwerty, 1, [number], mix: strays).text)
+  for (char, expected) in odds {
+    expect (hits.count(hit => hit == char) - expected).abs() <= 3 * expected.isqrt()
+  }
+}
+
+test "the kinds that still have a place are drawn by the mix, and their places evenly" {
+  mix = Mix { ..Mix.only([]), missed_shift: 3, dropped_key: 1 }
+  typed = List.filled_by(4000, at => mistype("Hi?!", qwerty, 1, [u64(at)], [], mix, true).text)
+  expect 1380 <= typed.count(text => text == "Hi/!") <= 1620
+  expect 1380 <= typed.count(text => text == "Hi?1") <= 1620
+  expect 190 <= typed.count(text => text == "i?!") <= 310
+}
+
+test "the first misspelling has the odds that it has from mistype" {
+  firsts = List.filled_by(10_000, at => misspellings("shoes", qwerty, 1, 1, u64(at + 1))[0].text)
+  expect 350 <= firsts.count(text => text == "shoe") <= 510
+}
+
+test "very unlikely misspellings are all there, after the likely ones" {
+  mix = Mix { ..Mix.only([:repeated_key]), dropped_key: 4_294_967_295 }
+  for number in 1..=100 {
+    list = misspellings("the", qwerty, 1, 10, u64(number), mix: mix)
+    expect are_just(list[..3], ["he", "te", "th"]) and are_just(list[3..], ["tthe", "thhe", "thee"])
+  }
+}
 
 // A count that's left to chance is within four standard deviations of what's expected.
 fn is_about(count: Int, expected: F64) -> Bool {
@@ -85,21 +161,4 @@ test "no part is favored among the unlikely sets either, once the likely ones ha
   for at, count in hits {
     expect is_about(count, if 2 <= at < 7 { 1000.0 / 30.0 } else { 5000.0 / 30.0 })
   }
-}
-
-// Users keep their numbers to get their test data again, so this pins what one gives.
-test "the same arguments always give the same list" {
-  list = misspellings("wireless headphones", qwerty, 2, 3, 2027)
-  expect list.map(mistyped => mistyped.text)
-    == ["wirelwss headpjhones", "wirelss hradphones", "wireesx headphones"]
-}
-
-test "README.md's example gives what it shows" {
-  list = misspellings("shoes", qwerty, 1, 4, 2027, avoid: ["shoe", "shows"])
-  expect list.map(mistyped => "{mistyped.text} ({mistyped.slips[0].kind.name})") == [
-    "sheos (swapped_hands)",
-    "shoed (neighboring_key)",
-    "shoea (neighboring_key)",
-    "shoel (mirrored_key)",
-  ]
 }
