@@ -1,8 +1,11 @@
-// What's proved of the calls when they're used together. A caller's proofs can cite these by name,
-// as in `typos.undoing_restores_the_original(…)`.
+// What's proved of the calls when they're used together.
 
 part of typos
 
+import ./presses { is_plain }
+import ./record { with_slips }
+
+// Undoing all of `mistype`'s slips at once gives the text back.
 pub proof fn undoing_restores_the_original(
   text: Str,
   layout: Layout,

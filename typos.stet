@@ -18,11 +18,10 @@ import ./keyboard
 import ./layouts
 import ./mix
 import ./planner
-import ./presses { is_plain }
 import ./proofs/canceling
 import ./race
 import ./record {
-  among, are_picked_from, are_same_slips, explains, is_one_of, is_whole, other_than, with_slips,
+  among, are_picked_from, are_same_slips, explains, is_one_of, is_whole, other_than,
 }
 import ./search { is_occurrence }
 
