@@ -80,6 +80,60 @@ fn main() {
 END
 check_program "$work/every-call"
 
+# This one names every argument, and proves claims of its own from the package's.
+mkdir -p "$work/own-claims/src"
+printf '%s\n' 'Send Zoe' '2' > "$work/own-claims/expected"
+cat > "$work/own-claims/src/main.stet" <<'END'
+must only panic explicitly
+
+import local/typos { Mistyped, Mix, Span }
+
+fn with_a_slip(text: Str, protected: [Span], mix: Mix, ignore_case: Bool) -> Mistyped {
+  claim if succeeds { (result.text == text) == result.slips.is_empty() }
+  claim if succeeds { typos.undo(result, result.slips).text == text }
+  claim if succeeds {
+    every slip in result.slips { slip.typed != slip.intended and mix.weight(slip.kind) > 0 }
+  }
+
+  typos.mistype(
+    text: text,
+    layout: typos.qwerty,
+    budget: 1,
+    numbers: [7],
+    protected: protected,
+    mix: mix,
+    ignore_case: ignore_case,
+  )
+}
+
+fn two_misspellings(text: Str, ignore_case: Bool) -> List<Mistyped> {
+  claim if succeeds {
+    every mistyped in result { mistyped.text != text }
+  }
+
+  typos.misspellings(
+    text: text,
+    layout: typos.qwerty,
+    slips_each: 1,
+    count: 2,
+    number: 7,
+    protected: [],
+    mix: Mix {},
+    avoid: [],
+    ignore_case: ignore_case,
+  )
+}
+
+fn main() {
+  ignore_case = Random.below(2) == 0
+  zoe = typos.occurrences(text: "Send Zoe", part: "Zoe", ignore_case: ignore_case)
+  mistyped = with_a_slip("Send Zoe", zoe, Mix {}, ignore_case)
+  Console.print(typos.undo(mistyped: mistyped, picks: mistyped.slips).text)
+  Console.print("{two_misspellings("Send Zoe", ignore_case).size}")
+}
+END
+check_program "$work/own-claims"
+
 mkdir "$work/library"
 cat > "$work/library/library.stet" <<'END'
 pub module
