@@ -35,9 +35,11 @@ check_program() {
   diff expected printed
 }
 
-# Each of README.md's examples is a whole program, and the next block is what it prints.
+# Each of README.md's examples is a whole program, and the next plain block is what it prints. The
+# two blocks of commands set up the first one, and run it.
 awk -v work="$work" '
   /^```/ && file { close(file); file = ""; next }
+  /^```sh/ { file = sprintf("%s/commands-%d", work, ++commands); next }
   /^```stet/ {
     folder = sprintf("%s/example-at-line-%03d", work, NR)
     system("mkdir -p \"" folder "/src\"")
@@ -47,6 +49,17 @@ awk -v work="$work" '
   /^```/ { file = folder "/expected"; next }
   file { print > file }
 ' README.md
+
+# The first example runs by just the commands that a newcomer is given.
+set -- "$work"/example-*
+echo "first-steps"
+cd "$work"
+sed 's|PATH/TO/THIS/FOLDER|"$package"|' commands-1 > setup
+quietly env package="$package" sh -e setup
+cd try-typos
+cp "$1/src/main.stet" src/
+quietly sh -e ../commands-2
+tail -n "$(wc -l < "$1/expected")" "$work/log" | diff "$1/expected" -
 
 for example in "$work"/example-*; do
   check_program "$example"
