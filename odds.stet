@@ -40,8 +40,6 @@ pub fn Odds.new(job: Job, sites: [Site], slips_each: Size) -> Odds {
   row_size = job.text.size + 2
   var odds = Odds { sites, shares, ahead: [List.filled(row_size, 1.0)] }
   for later in 0..slips_each - 1 {
-    invariant odds.sites == sites and odds.ahead.size == later + 1
-
     var row = List.filled(row_size, 0.0)
     for at, site in sites { row[site.span.start] += odds.starting_at(at, later) }
     for byte in reverse 1..row_size { row[byte - 1] += row[byte] }

@@ -19,6 +19,7 @@ pub proof fn slips_never_cancel(slips: [Slip], original: Str, typed: Str, ignore
   require max(original.size, typed.size) <= Size.max_items()
   claim are_same(typed, original, ignore_case) == slips.is_empty()
 
+  // The first slip is enough to tell the texts apart, however they're compared.
   first_slip_shows(slips, original, typed)
   if ignore_case { first_slip_shows_ignoring_case(slips, original, typed) }
 }

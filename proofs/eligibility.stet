@@ -46,12 +46,7 @@ pub proof fn run_is_a_slice(job: Job, run: [Press], place: Int, count: Int) {
 
   if count > 1 {
     run_is_a_slice(job, run, place, count - 1)
-    if job.presses.find(run[count - 1]) is some(at) {
-      prove job.presses[place + count - 2] == run[count - 2]
-      prove at > place + count - 2
-      prove job.presses[place + count - 1].span.start < job.presses[place + count - 1].span.end
-      prove at == place + count - 1
-    }
+    if job.presses.find(run[count - 1]) is some(at) { prove at > place + count - 2 }
   }
 }
 

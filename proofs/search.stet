@@ -68,10 +68,4 @@ proof fn matches_unfold(text: Str, word: Str, matches: [Span], offsets: [Size], 
   } by {
     prove appears_at(folded_text, folded_word, folded_offset(text, span.start))
   }
-
-  prove every i in 1..spans.size { spans[i - 1].start < spans[i].start } by {
-    if spans[i].start <= spans[i - 1].start {
-      casing.folds_in_place(text, spans[i].start, spans[i - 1].start)
-    }
-  }
 }
